@@ -1,0 +1,117 @@
+// Checks a scenario file, and turns it into a Scenario.
+import ./outside { BarAnswer, CoachAnswer, Kg, VerdictAnswer }
+import ./settings { Attempts, Entrant, Settings }
+
+const max_lifters = 50
+const max_name_size = 16
+const max_ms = 600_000
+
+// How one call will go.
+pub type Cue<T> = answer(after: Duration, T) | silence
+
+// One lifter's queues, in file order.
+pub data Cues {
+  coach: Deque<Cue<CoachAnswer>> = Deque(),
+  bar: Deque<Cue<BarAnswer>> = Deque(),
+  verdict: Deque<Cue<VerdictAnswer>> = Deque(),
+}
+
+// Both lists are indexed by start number.
+pub data Scenario {
+  settings: Settings = Settings {},
+  entrants: List<Entrant> = [],
+  cues: List<Cues> = [],
+}
+
+pub type Malformed = line(Int) | no_lifters | settings
+
+Malformed is Shown {
+  fn text(self) -> LogLine {
+    match self {
+      :line(number) => "malformed line {number}"
+      :no_lifters => "malformed: no lifters"
+      :settings => "malformed: settings"
+    }
+  }
+}
+
+pub fn parse(file: [u8]) -> Scenario {
+  var parser = Parser {}, line_number = 0
+  for line in file.split('\n') {
+    line_number += 1
+    if line.is_empty() or line.starts_with("#") { continue }
+    parser.read_line(line) catch BadLine(_) { fail Malformed.line(line_number) }
+  }
+
+  settings = parser.scenario.settings
+  if parser.scenario.entrants.is_empty() { fail Malformed.no_lifters }
+  if not (settings.final < settings.short <= settings.long) { fail Malformed.settings }
+  take parser.scenario
+}
+
+type Parser { scenario: Scenario = Scenario {}, keys_set: Set<Text> = Set() }
+type BadLine {}
+
+fn Parser.read_line(edit self, line: [u8]) {
+  text = line.utf8() else fail BadLine {}
+  fields = text.split(' ').list()
+  match fields {
+    ["set", key, value] => @set(key, value)
+    ["lifter", name, kg] => @declare(name, read_kg(kg))
+    [kind, name, ms, _, ..] => @add_cue(kind, name, read_ms(ms, 0), fields[3..])
+    else => fail BadLine {}
+  }
+}
+
+fn Parser.set(edit self, key: Str, value: Str) {
+  if not @keys_set.add(key) { fail BadLine {} }
+  edit settings = @scenario.settings
+  match key {
+    "short" => settings.short = read_ms(value, 1)
+    "long" => settings.long = read_ms(value, 1)
+    "final" => settings.final = read_ms(value, 1)
+    "verdict" => settings.verdict = read_ms(value, 1)
+    "attempts" => settings.attempts = Attempts.of(read_number(value)) else fail BadLine {}
+    else => fail BadLine {}
+  }
+}
+
+fn Parser.declare(edit self, name: Str, opening_weight: Kg) {
+  is_name = 1 <= name.size <= max_name_size and name.bytes.all(byte => byte is 'a'..='z')
+  is_new = @scenario.entrants.all(entrant => entrant.name != name)
+  if not is_name or not is_new or @scenario.entrants.size >= max_lifters { fail BadLine {} }
+  @scenario.entrants.push(Entrant { name, opening_weight })
+  @scenario.cues.push(Cues {})
+}
+
+fn Parser.add_cue(edit self, kind: Str, name: Str, after: Duration, outcome: [Str]) {
+  lifter = @scenario.entrants.find_where(entrant => entrant.name == name) else fail BadLine {}
+  edit cues = @scenario.cues[lifter]
+  match (kind, outcome) {
+    ("coach", ["change", kg]) => cues.coach.push_back(:answer(after, :change(read_kg(kg))))
+    ("coach", ["fail"]) => cues.coach.push_back(:answer(after, :failed))
+    ("coach", ["silence"]) => cues.coach.push_back(:silence)
+    ("bar", ["up"]) => cues.bar.push_back(:answer(after, :up))
+    ("bar", ["fail"]) => cues.bar.push_back(:answer(after, :failed))
+    ("bar", ["silence"]) => cues.bar.push_back(:silence)
+    ("verdict", ["good"]) => cues.verdict.push_back(:answer(after, :good))
+    ("verdict", ["bad"]) => cues.verdict.push_back(:answer(after, :bad))
+    ("verdict", ["fail"]) => cues.verdict.push_back(:answer(after, :failed))
+    ("verdict", ["silence"]) => cues.verdict.push_back(:silence)
+    else => fail BadLine {}
+  }
+}
+
+fn read_kg(field: Str) -> Kg { Kg.of(read_number(field)) else fail BadLine {} }
+
+fn read_ms(field: Str, least: Int) -> Duration {
+  ms = read_number(field)
+  if not (least <= ms <= max_ms) { fail BadLine {} }
+  Duration.from_ms(ms)
+}
+
+// Accepts only decimal digits, with no leading zero.
+fn read_number(field: Str) -> Int {
+  if field.starts_with("0") and field != "0" { fail BadLine {} }
+  field.parse_digits(10) else fail BadLine {}
+}
