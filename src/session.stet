@@ -1,0 +1,106 @@
+// The state of a session, and what each event does to it. Nothing here waits or reads a clock, so
+// each event is judged whole, at the time that it's given.
+import ./board { Board }
+import ./lifters { Lifter, StartNumber, clock_length, follows_self, next_lifter }
+import ./settings { Entrant, Settings }
+
+const max_failures = 3
+
+pub type Ending = finished | platform_lost | stopped
+
+// The call to the platform that a calling is waiting for.
+pub type PlatformCall = bar | verdict
+
+// How such a call ended.
+pub type PlatformEvent = bar_up | good_lift | bad_lift | failed | overdue
+
+// A calling's weight is always its lifter's, so it isn't kept here.
+pub data Calling {
+  lifter: StartNumber,
+  deadline: MonotonicTime,  // the attempt clock's while the bar is awaited, and then the verdict's
+  awaited: PlatformCall = :bar,
+  failures: Int = 0,
+}
+
+// How an attempt ended. Each case's name is the word that's printed.
+type Outcome = good | bad | timeout
+
+pub type Session {
+  settings: Settings,
+  pub readonly lifters: List<Lifter>,
+  pub readonly calling: Calling,  // the last one, once the session has ended
+  pub readonly ending: Ending? = none,
+  ended_attempts: Size = 0,
+}
+
+// Starts a session by calling its first lifter.
+pub fn Session.open(settings: Settings, entrants: [Entrant], now: MonotonicTime) -> Session {
+  require not entrants.is_empty()
+
+  lifters = List.filled_by(entrants.size, start_number => Lifter {
+    start_number,
+    name: entrants[start_number].name,
+    weight: entrants[start_number].opening_weight,
+    attempts_left: settings.attempts,
+  })
+
+  first = next_lifter(lifters) else panic("every lifter starts with an attempt")
+  Session { settings, lifters, calling: call(first, none, settings, now) }
+}
+
+// R3 to R5
+pub fn Session.hear_platform(edit self, event: PlatformEvent, now: MonotonicTime) {
+  require @ending is none
+
+  match event {
+    :bar_up => @calling.await_verdict(@settings, now)
+    :good_lift => @end_attempt(:good, now)
+    :bad_lift => @end_attempt(:bad, now)
+    :overdue if @calling.awaited is :bar => @end_attempt(:timeout, now)
+    :overdue | :failed => @retry_or_give_up(now)
+  }
+}
+
+pub fn Session.show_results(self) {
+  for lifter in @lifters {
+    best = if lifter.best is some(kg) { "{kg}" } else { "-" }
+    Board.show("result {lifter.name} {best}")
+  }
+}
+
+fn Session.end_attempt(edit self, outcome: Outcome, now: MonotonicTime) {
+  edit lifter = @lifters[@calling.lifter]
+  Board.show("{outcome.name} {lifter.name} {lifter.attempt} {lifter.weight}")
+  @ended_attempts += 1
+  lifter.end_attempt(outcome is :good, @ended_attempts)
+
+  match next_lifter(@lifters) {
+    some(next) => @calling = call(next, @calling.lifter, @settings, now)
+    none => @ending = :finished
+  }
+}
+
+fn Session.retry_or_give_up(edit self, now: MonotonicTime) {
+  @calling.failures += 1
+  if @calling.failures >= max_failures {
+    Board.show("lost platform")
+    @ending = :platform_lost
+    return
+  }
+
+  Board.show("retry {@lifters[@calling.lifter].name} {@calling.awaited.name}")
+  if @calling.awaited is :verdict { @calling.await_verdict(@settings, now) }
+}
+
+// Announces the lifter, and starts their clock.
+fn call(lifter: Lifter, previous: StartNumber?, settings: Settings, now: MonotonicTime) -> Calling {
+  clock = if follows_self(previous, lifter.start_number) { "long" } else { "short" }
+  Board.show("call {lifter.name} {lifter.attempt} {lifter.weight} {clock}")
+  length = clock_length(previous, lifter.start_number, settings.short, settings.long)
+  Calling { lifter: lifter.start_number, deadline: now + length }
+}
+
+fn Calling.await_verdict(edit self, settings: Settings, now: MonotonicTime) {
+  @awaited = :verdict
+  @deadline = now + settings.verdict
+}
