@@ -3,3 +3,9 @@
 pub port Board {
   show(line: Str)
 }
+
+pub data ConsoleBoard {}
+
+pub ConsoleBoard is Board {
+  fn show(self, line: Str) { Console.print(line) }
+}

@@ -1,0 +1,43 @@
+// Plays the outside from a scenario's cues. Real devices would replace this module.
+import ./lifters { StartNumber }
+import ./outside { BarAnswer, Outside, VerdictAnswer }
+import ./scenario { Cue, Cues }
+
+// A shared value's methods can't wait, so the cues are kept here and a Player does the waiting.
+pub shared port Script = Remaining { next_bar, next_verdict }
+
+pub data Remaining { cues: List<Cues> }
+
+fn Remaining.next_bar(edit self, lifter: StartNumber) -> Cue<BarAnswer> {
+  @cues[lifter].bar.pop_front() else :silence
+}
+
+fn Remaining.next_verdict(edit self, lifter: StartNumber) -> Cue<VerdictAnswer> {
+  @cues[lifter].verdict.pop_front() else :silence
+}
+
+pub data Player {}
+
+pub Player is Outside {
+  fn bar(self, lifter: StartNumber) -> Outside.bar {
+    if play(Script.next_bar(lifter)) is some(answer) { :ok(answer) } else { :canceled }
+  }
+
+  fn verdict(self, lifter: StartNumber) -> Outside.verdict {
+    if play(Script.next_verdict(lifter)) is some(answer) { :ok(answer) } else { :canceled }
+  }
+}
+
+// Waits for as long as the cue says, and returns its answer, or none if the call is canceled.
+fn play<T: Copy>(cue: Cue<T>) -> T? {
+  (delay, answer): (Duration, T?) = match cue {
+    :answer(after, answer) => (after, answer)
+    :silence => (forever, none)
+  }
+
+  match Timer.sleep(delay) {
+    :woke => answer
+    :canceled | :timed_out => none
+    :malformed => panic("the timer is broken")
+  }
+}
