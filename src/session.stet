@@ -1,7 +1,9 @@
 // The state of a session, and what each event does to it. Nothing here waits or reads a clock, so
 // each event is judged whole, at the time that it's given.
 import ./board { Board }
+import ./changes
 import ./lifters { Lifter, StartNumber, clock_length, follows_self, next_lifter }
+import ./outside { CoachAnswer }
 import ./settings { Entrant, Settings }
 
 const max_failures = 3
@@ -61,10 +63,48 @@ pub fn Session.hear_platform(edit self, event: PlatformEvent, now: MonotonicTime
   }
 }
 
+// R7 to R10
+pub fn Session.hear_coach(edit self, lifter: StartNumber, answer: CoachAnswer, now: MonotonicTime) {
+  require @ending is none and lifter < @lifters.size
+
+  match answer {
+    :change(kg) => @request_change(lifter, kg, now)
+    :failed => Board.show("lost coach {@lifters[lifter].name}")
+  }
+}
+
 pub fn Session.show_results(self) {
   for lifter in @lifters {
     best = if lifter.best is some(kg) { "{kg}" } else { "-" }
     Board.show("result {lifter.name} {best}")
+  }
+}
+
+fn Session.request_change(edit self, asker: StartNumber, kg: Int, now: MonotonicTime) {
+  lifter = @lifters[asker]
+  is_called = asker == @calling.lifter
+  answer = changes.judge(changes.Request {
+    attempts_left: lifter.attempts_left,
+    is_called,
+    is_bar_up: @calling.awaited is :verdict,
+    remaining: @calling.deadline - now,
+    final: @settings.final,
+    changes: lifter.changes,
+    floor: lifter.floor,
+    calling_weight: @lifters[@calling.lifter].weight,
+    weight: lifter.weight,
+    kg,
+  })
+
+  Board.show("change {lifter.name} {kg} {answer.name}")
+  @lifters[asker] = changes.apply(lifter, kg, answer)
+
+  if is_called and answer is :ok {
+    next = next_lifter(@lifters) else panic("the called lifter has an attempt left")
+    if next.start_number != asker {
+      Board.show("displaced {@lifters[asker].name}")
+      @calling = call(next, asker, @settings, now)
+    }
   }
 }
 

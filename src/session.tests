@@ -70,3 +70,63 @@ test "the third failure in one calling loses the platform" {
   expect session.ending == :platform_lost
   expect Board.lines.last_items(3) == ["retry ann bar", "retry ann verdict", "lost platform"]
 }
+
+test "a called lifter who is still first keeps the calling, at the new weight" {
+  var session = open([("ann", 100), ("bob", 105)])
+  calling = session.calling
+  session.hear_coach(0, :change(105), at(599ms))
+  session.hear_coach(1, :change(104), at(599ms))
+  session.hear_coach(0, :change(106), at(600ms))
+  expect session.calling == calling
+  expect Board.lines[1..] == ["change ann 105 ok", "change bob 104 low", "change ann 106 late"]
+}
+
+test "a displaced lifter keeps their attempt and their count of changes, but not the failures" {
+  var session = open([("ann", 100), ("bob", 102)])
+  session.hear_all([:failed, :failed])
+  session.hear_coach(0, :change(103), at(300ms))
+  expect session.calling == Calling { lifter: 1, deadline: at(1300ms) }
+
+  session.hear_coach(1, :change(110), at(400ms))
+  session.hear_coach(0, :change(104), at(500ms))
+  session.hear_coach(0, :change(105), at(600ms))
+  expect Board.lines[3..].join("\n") == """
+    change ann 103 ok
+    displaced ann
+    call bob 1 102 short
+    change bob 110 ok
+    displaced bob
+    call ann 1 103 short
+    change ann 104 ok
+    change ann 105 spent
+    """
+}
+
+test "a waiting lifter who becomes first doesn't displace the called one" {
+  var session = open([("ann", 105), ("bob", 100)])
+  calling = session.calling
+  session.hear_coach(0, :change(100), at(100ms))
+  session.hear_coach(1, :change(100), at(200ms))  // A refusal doesn't apply R1 again either.
+  expect session.calling == calling
+  expect Board.lines[1..] == ["change ann 100 ok", "change bob 100 same"]
+}
+
+test "a change is late while the verdict is awaited, and done after the last attempt" {
+  var session = open([("ann", 100), ("bob", 200)])
+  session.hear_all([:bar_up])
+  session.hear_coach(0, :change(105), at(0s))
+  session.hear_coach(1, :change(199), at(0s))
+  expect Board.lines.last_items(2) == ["change ann 105 late", "change bob 199 ok"]
+
+  session.hear_all([:good_lift, :overdue])
+  session.hear_coach(0, :change(300), at(0s))
+  session.hear_coach(0, :failed, at(0s))
+  expect Board.lines.last_items(2) == ["change ann 300 done", "lost coach ann"]
+}
+
+test "an automatic rise may pass 500 kg" {
+  var session = open([("ann", 500)])
+  session.hear_all([:bar_up, :good_lift])
+  session.hear_coach(0, :change(500), at(0s))
+  expect Board.lines.last_items(2) == ["call ann 2 501 long", "change ann 500 low"]
+}
