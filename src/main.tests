@@ -1,6 +1,6 @@
 // These tests run the real main on a simulated machine, in simulated time.
 import sim
-import server/scenarios { CommandResult, run_command }
+import server/scenarios { CommandResult, run_command, start_command, wait }
 
 // Runs `scene` on a machine that has the scenario in s.txt, and whose timers are exact.
 fn with_scenario(file: Str, scene: fn()) {
@@ -136,4 +136,169 @@ test "three failed bar calls lose the platform" with scenarios {
     exit_code: 4,
     stderr: "platform lost\n",
   )
+}
+
+test "a change in the final stretch is late" with scenarios {
+  expect_session(
+    """
+      set short 1200
+      set final 600
+      set attempts 1
+      lifter ann 100
+      coach ann 900 change 105
+      """,
+    """
+      call ann 1 100 short
+      change ann 105 late
+      timeout ann 1 100
+      result ann -
+      """,
+  )
+}
+
+test "a lifter who asks for more than the next is displaced" with scenarios {
+  expect_session(
+    """
+      set short 1200
+      set final 600
+      set verdict 600
+      set attempts 1
+      lifter ann 100
+      lifter bob 102
+      coach ann 300 change 105
+      bar ann 1000 up
+      bar ann 300 up
+      verdict ann 200 bad
+      bar bob 300 up
+      verdict bob 200 good
+      """,
+    """
+      call ann 1 100 short
+      change ann 105 ok
+      displaced ann
+      call bob 1 102 short
+      good bob 1 102
+      call ann 1 105 short
+      bad ann 1 105
+      result ann -
+      result bob 102
+      """,
+  )
+}
+
+test "refusals aren't counted, and a third change is spent" with scenarios {
+  expect_session(
+    """
+      set short 2400
+      set final 400
+      set verdict 600
+      set attempts 1
+      lifter ann 100
+      coach ann 200 change 99
+      coach ann 200 change 100
+      coach ann 200 change 103
+      coach ann 200 change 104
+      coach ann 200 change 105
+      bar ann 1300 up
+      verdict ann 200 good
+      """,
+    """
+      call ann 1 100 short
+      change ann 99 low
+      change ann 100 same
+      change ann 103 ok
+      change ann 104 ok
+      change ann 105 spent
+      good ann 1 104
+      result ann 104
+      """,
+  )
+}
+
+test "the session outlives a lost coach and a silent verdict" with scenarios {
+  expect_session(
+    """
+      set short 1200
+      set final 400
+      set verdict 500
+      set attempts 1
+      lifter ann 100
+      coach ann 300 fail
+      bar ann 600 up
+      verdict ann 0 silence
+      verdict ann 200 good
+      """,
+    """
+      call ann 1 100 short
+      lost coach ann
+      retry ann verdict
+      good ann 1 100
+      result ann 100
+      """,
+  )
+}
+
+test "a bar call that's canceled at once has still used its entry" with scenarios {
+  expect_session(
+    """
+      set attempts 1
+      lifter ann 100
+      lifter bob 101
+      coach ann 0 change 102
+      coach bob 1 change 103
+      bar ann 300 fail
+      bar bob 300 fail
+      bar ann 300 up
+      bar bob 300 up
+      verdict ann 300 good
+      verdict bob 300 good
+      """,
+    """
+      call ann 1 100 short
+      change ann 102 ok
+      displaced ann
+      call bob 1 101 short
+      change bob 103 ok
+      displaced bob
+      call ann 1 102 short
+      good ann 1 102
+      call bob 1 103 short
+      good bob 1 103
+      result ann 102
+      result bob 103
+      """,
+  )
+}
+
+test "silent and failing coaches hold up neither the clock nor another coach" with scenarios {
+  file = """
+    set attempts 1
+    lifter ann 100
+    lifter bob 110
+    lifter cat 120
+    coach ann 0 silence
+    coach ann 0 change 130
+    coach bob 1000 fail
+    coach bob 0 change 130
+    coach cat 2000 change 105
+    """
+  with_scenario(file, () => {
+    process = start_command("s.txt")
+    started = Clock.monotonic()
+    for (time, line) in [
+      (1s, "lost coach bob"),
+      (2s, "change cat 105 ok"),
+      (1m, "timeout ann 1 100"),
+      (2m, "timeout cat 1 105"),
+      (3m, "timeout bob 1 110"),
+    ] {
+      wait(started + time - 10ms - Clock.monotonic())
+      expect not process.stdout().contains(line)
+      wait(20ms)
+      expect process.stdout().contains(line)
+    }
+
+    expect process.exit_code() == 0
+    expect not process.stdout().contains("130")
+  })
 }

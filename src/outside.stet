@@ -9,6 +9,7 @@ pub type VerdictAnswer = good | bad | failed
 
 // Each call blocks until it has an answer or is canceled. Deadlines are up to the caller.
 pub port Outside {
+  coach(lifter: StartNumber) within forever -> CoachAnswer
   bar(lifter: StartNumber) within forever -> BarAnswer
   verdict(lifter: StartNumber) within forever -> VerdictAnswer
 }

@@ -1,12 +1,16 @@
 // Plays the outside from a scenario's cues. Real devices would replace this module.
 import ./lifters { StartNumber }
-import ./outside { BarAnswer, Outside, VerdictAnswer }
+import ./outside { BarAnswer, CoachAnswer, Outside, VerdictAnswer }
 import ./scenario { Cue, Cues }
 
 // A shared value's methods can't wait, so the cues are kept here and a Player does the waiting.
-pub shared port Script = Remaining { next_bar, next_verdict }
+pub shared port Script = Remaining { next_coach, next_bar, next_verdict }
 
 pub data Remaining { cues: List<Cues> }
+
+fn Remaining.next_coach(edit self, lifter: StartNumber) -> Cue<CoachAnswer> {
+  @cues[lifter].coach.pop_front() else :silence
+}
 
 fn Remaining.next_bar(edit self, lifter: StartNumber) -> Cue<BarAnswer> {
   @cues[lifter].bar.pop_front() else :silence
@@ -19,6 +23,10 @@ fn Remaining.next_verdict(edit self, lifter: StartNumber) -> Cue<VerdictAnswer> 
 pub data Player {}
 
 pub Player is Outside {
+  fn coach(self, lifter: StartNumber) -> Outside.coach {
+    if play(Script.next_coach(lifter)) is some(answer) { :ok(answer) } else { :canceled }
+  }
+
   fn bar(self, lifter: StartNumber) -> Outside.bar {
     if play(Script.next_bar(lifter)) is some(answer) { :ok(answer) } else { :canceled }
   }
