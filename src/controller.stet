@@ -16,7 +16,7 @@ fn inbox(take request: queue.Request<CoachNews>) -> queue.Response<CoachNews> {
   Inbox.handle(request)
 }
 
-// Runs a session to its end, and shows the results.
+// Runs a session to its end, and shows the results. A cancel stops the session.
 pub fn run(settings: Settings, entrants: [Entrant]) -> Ending {
   var session = Session.open(settings, entrants, Clock.monotonic())
 
@@ -72,6 +72,8 @@ fn follow_platform_call(edit session: Session) {
     session.hear_platform(event, now)
   } else if is_overdue {
     session.hear_platform(:overdue, now)
+  } else if tasks.is_canceled() {
+    session.stop()
   }
 }
 

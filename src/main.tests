@@ -1,5 +1,6 @@
 // These tests run the real main on a simulated machine, in simulated time.
 import sim
+import unix
 import server/scenarios { CommandResult, run_command, start_command, wait }
 
 // Runs `scene` on a machine that has the scenario in s.txt, and whose timers are exact.
@@ -300,5 +301,33 @@ test "silent and failing coaches hold up neither the clock nor another coach" wi
 
     expect process.exit_code() == 0
     expect not process.stdout().contains("130")
+  })
+}
+
+test "a signal stops the session, and the unended attempt isn't recorded" with scenarios {
+  file = """
+    lifter ann 100
+    lifter bob 120
+    bar ann 1000 up
+    verdict ann 1000 good
+    bar ann 1000 up
+    verdict ann 1000 good
+    coach bob 600000 change 121
+    """
+  with_scenario(file, () => {
+    process = start_command("s.txt")
+    wait(each(2500ms, 3500ms))  // during the second bar call, or the second verdict call
+    process.signal(each(unix.SignalKind.int, :term))
+    expect process.wait_for_exit(10ms) == 5
+    expect process.stderr() == "stopped\n"
+    expect process.stdout() == """
+      call ann 1 100 short
+      good ann 1 100
+      call ann 2 101 long
+      stopped
+      result ann 100
+      result bob -
+
+      """
   })
 }

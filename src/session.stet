@@ -73,6 +73,14 @@ pub fn Session.hear_coach(edit self, lifter: StartNumber, answer: CoachAnswer, n
   }
 }
 
+// R12
+pub fn Session.stop(edit self) {
+  require @ending is none
+
+  Board.show("stopped")
+  @ending = :stopped
+}
+
 pub fn Session.show_results(self) {
   for lifter in @lifters {
     best = if lifter.best is some(kg) { "{kg}" } else { "-" }
