@@ -58,20 +58,17 @@ fn follow_platform_call(edit session: Session) {
   // The deadline is a side of the race and not a time limit on the call, since a call isn't made
   // at all once its limit has passed, and this one has to be made however little time is left. The
   // call is the last side because that starts first, so it's also made before any displacement.
-  (is_displaced, is_overdue, answer) = tasks.race(
+  (is_displaced, overdue, answer) = tasks.race(
     () => hear_coaches_until_displaced(edit session),
-    () => sleep_until(calling.deadline),
-    () => call_platform(calling),
+    () => win_race(wait_for_deadline(calling)),
+    () => win_race(call_platform(calling)),
   )
 
   // Whatever else came at the same moment belongs to a calling that's over.
   if is_displaced { return }
 
-  now = Clock.monotonic()
-  if answer is some(event) {
-    session.hear_platform(event, now)
-  } else if is_overdue {
-    session.hear_platform(:overdue, now)
+  if (answer else overdue) is some(event) {
+    session.hear_platform(event, Clock.monotonic())
   } else if tasks.is_canceled() {
     session.stop()
   }
@@ -105,7 +102,15 @@ fn call_platform(calling: Calling) -> PlatformEvent? {
   }
 }
 
-// Returns false if it's canceled first.
-fn sleep_until(deadline: MonotonicTime) -> Bool {
-  Timer.sleep(deadline - Clock.monotonic()) is :woke
+// Returns none if it's canceled first.
+fn wait_for_deadline(calling: Calling) -> PlatformEvent? {
+  if Timer.sleep(calling.deadline - Clock.monotonic()) is :woke { :overdue } else { none }
+}
+
+// If the process is held up, a call and its deadline can both be due when it goes on. They're woken
+// in order, but `race` would let both finish before it canceled anything. So the earlier one
+// cancels the other itself.
+fn win_race(event: PlatformEvent?) -> PlatformEvent? {
+  tasks.cancel_siblings()
+  event
 }

@@ -1,0 +1,57 @@
+#!/bin/sh
+# Runs the built program, $PROGRAM, on real timers and signals. It runs in an empty folder.
+set -eu
+
+# Starts the program on the scenario in s.txt, and waits for it to print the given line.
+start_until() {
+  : > out
+  "$PROGRAM" s.txt > out 2> err &
+  pid=$!
+  tries=0
+  until grep -qxF "$1" out; do
+    tries=$((tries + 1))
+    [ "$tries" -lt 500 ] || { kill -KILL "$pid"; echo "'$1' was never printed"; exit 1; }
+    sleep 0.02
+  done
+}
+
+# Waits for the program to end, and checks its exit code and then each line of its output.
+expect_end() {
+  code=0
+  wait "$pid" || code=$?
+  [ "$code" = "$1" ] || { echo "expected exit code $1, but got $code: $(cat err)"; exit 1; }
+  shift
+  printf '%s\n' "$@" | diff - out
+}
+
+echo "Lines are printed as they happen, and either signal stops the session."
+printf '%s\n' 'lifter ann 100' 'bar ann 0 up' 'verdict ann 0 good' > s.txt
+for signal in INT TERM; do
+  start_until 'call ann 2 101 long'
+  kill -"$signal" "$pid"
+  expect_end 5 'call ann 1 100 short' 'good ann 1 100' 'call ann 2 101 long' stopped 'result ann 100'
+  echo stopped | diff - err
+done
+
+echo "A bar call that's canceled at once has still used its entry."
+printf '%s\n' 'set attempts 1' 'lifter ann 100' 'lifter bob 101' 'coach ann 0 change 102' \
+  'bar ann 5000 fail' 'bar ann 0 up' 'verdict ann 0 good' 'bar bob 0 up' 'verdict bob 0 bad' > s.txt
+start_until 'call ann 1 100 short'
+expect_end 0 'call ann 1 100 short' 'change ann 102 ok' 'displaced ann' 'call bob 1 101 short' \
+  'bad bob 1 101' 'call ann 1 102 short' 'good ann 1 102' 'result ann 102' 'result bob -'
+
+# Suspends the program until both the 2 s clock and a bar call of the given length are due.
+hold_up() {
+  printf '%s\n' 'set short 2000' 'set final 1' 'set attempts 1' 'lifter ann 100' \
+    "bar ann $1 up" 'verdict ann 0 good' > s.txt
+  start_until 'call ann 1 100 short'
+  kill -STOP "$pid"
+  sleep 2.5
+  kill -CONT "$pid"
+}
+
+echo "After a hold-up, whichever of the bar and the clock was due first still wins."
+hold_up 1700
+expect_end 0 'call ann 1 100 short' 'good ann 1 100' 'result ann 100'
+hold_up 2300
+expect_end 0 'call ann 1 100 short' 'timeout ann 1 100' 'result ann -'
