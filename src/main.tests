@@ -2,6 +2,7 @@
 import sim
 import unix
 import server/scenarios { CommandResult, run_command, start_command, wait }
+import ./model
 
 // Runs `scene` on a machine that has the scenario in s.txt, and whose timers are exact.
 fn with_scenario(file: Str, scene: fn()) {
@@ -329,5 +330,19 @@ test "a signal stops the session, and the unended attempt isn't recorded" with s
       result bob -
 
       """
+  })
+}
+
+test "a session prints what the model does" (seed: Int) with scenarios {
+  story = model.random_story(seed, 1)
+  expected = model.predict(story)
+  with_scenario(story.file(), () => {
+    actual = run_command("s.txt")
+    if expected.exit_code is some(exit_code) {
+      expect actual.stdout == expected.stdout
+      expect actual.exit_code == exit_code
+    } else {
+      expect actual.stdout.first_bytes(expected.stdout.size) == expected.stdout
+    }
   })
 }

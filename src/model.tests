@@ -1,0 +1,224 @@
+// Random scenarios, and a plain model of the spec that says what each one prints. The model knows
+// every delay ahead, so it needs no tasks. It uses nothing of the program's.
+import random
+
+pub const short = 1000
+pub const long = 1500
+pub const final = 300
+pub const verdict = 500
+
+pub data Operation { kind: Text, name: Text, ms: Int, outcome: Text, kg: Int = 0 }
+
+pub data Story { attempts: Int, openings: List<(Text, Int)>, operations: List<Operation> }
+
+// The weights are close, so that R1's ties, displacements and every refusal are common. Each delay
+// is a multiple of `step_ms`, so a large step makes many events fall at the same moment.
+pub fn random_story(seed: Int, step_ms: Int) -> Story {
+  var rng = random.new(seed)
+  var story = Story { attempts: 1 + rng.below(3), openings: [], operations: [] }
+  for name in ["ann", "bob", "cat", "dan"].first_items(1 + rng.below(4)) {
+    story.openings.push((name, 100 + rng.below(3)))
+    for (kind, usual, longest_ms) in [
+      ("coach", "change", 900),
+      ("bar", "up", 1300),
+      ("verdict", "good", 600),
+    ] {
+      for _ in 0..3 + rng.below(8) {
+        outcome = match rng.below(20) {
+          0 => "silence"
+          1 | 2 => "fail"
+          3..=8 if kind == "verdict" => "bad"
+          else => usual
+        }
+
+        ms = rng.below(longest_ms / step_ms + 1) * step_ms
+        story.operations.push(Operation { kind, name, ms, outcome, kg: 99 + rng.below(8) })
+      }
+    }
+  }
+
+  story
+}
+
+pub fn Story.file(self) -> Text {
+  var file = "set short {short}\nset long {long}\nset final {final}\nset verdict {verdict}\n"
+  file += "set attempts {@attempts}\n"
+  for (name, kg) in @openings { file += "lifter {name} {kg}\n" }
+  for operation in @operations {
+    file += "{operation.kind} {operation.name} {operation.ms} {operation.outcome}"
+    file += if operation.outcome == "change" { " {operation.kg}\n" } else { "\n" }
+  }
+
+  file
+}
+
+// There's no exit code if two events fell at the same moment. R13 leaves their order open, so the
+// output is then only what comes before them.
+pub data Prediction { stdout: Text, exit_code: Int? }
+
+const silent = 1 << 40
+
+// A call that has been made, and when it returns.
+data Pending { at: Int = silent, outcome: Text = "silence", kg: Int = 0 }
+
+data Person {
+  name: Text,
+  kg: Int,
+  attempt: Int = 1,
+  floor: Int = 1,
+  changes: Int = 0,
+  ended_at: Int = -1,
+  best: Int = 0,
+  coach: Pending = Pending {},
+}
+
+data Model {
+  story: Story,
+  people: List<Person>,
+  now: Int = 0,
+  called: Int = -1,
+  calling_kg: Int = 0,
+  clock_ends: Int = 0,
+  is_bar_up: Bool = false,
+  verdict_ends: Int = 0,
+  failures: Int = 0,
+  platform: Pending = Pending {},
+  stdout: Text = "",
+  exit_code: Int? = none,
+}
+
+pub fn predict(story: Story) -> Prediction {
+  var model = Model { story, people: story.openings.map(((name, kg)) => Person { name, kg }) }
+  model.call_next()
+  for who in 0..model.people.size { model.people[who].coach = model.make_call("coach", who) }
+
+  while model.exit_code is none {
+    deadline = if model.is_bar_up { model.verdict_ends } else { model.clock_ends }
+    times = model.people.map(person => person.coach.at) + [model.platform.at, deadline]
+    now = times.min() else panic("there's always a deadline")
+    if times.count(time => time == now) > 1 {
+      return Prediction { stdout: model.stdout, exit_code: none }
+    }
+
+    model.now = now
+    if model.people.find_where(person => person.coach.at == now) is some(who) {
+      model.coach_returns(who)
+    } else if now == deadline {
+      if model.is_bar_up { model.call_fails() } else { model.attempt_ends("timeout") }
+    } else if model.platform.outcome == "fail" {
+      model.call_fails()
+    } else if model.platform.outcome == "up" {
+      model.is_bar_up = true
+      model.call_platform()
+    } else {
+      model.attempt_ends(model.platform.outcome)
+    }
+  }
+
+  for person in model.people {
+    model.stdout += "result {person.name} {if person.best == 0 { "-" } else { "{person.best}" }}\n"
+  }
+
+  Prediction { stdout: model.stdout, exit_code: model.exit_code }
+}
+
+fn Model.make_call(edit self, kind: Str, who: Int) -> Pending {
+  name = @people[who].name
+  at = @story.operations.find_where(each => each.kind == kind and each.name == name)
+    else return Pending {}
+  operation = @story.operations.remove(at)
+  if operation.outcome == "silence" { return Pending {} }
+  Pending { at: @now + operation.ms, outcome: operation.outcome, kg: operation.kg }
+}
+
+fn Model.call_platform(edit self) {
+  @platform = @make_call(if @is_bar_up { "verdict" } else { "bar" }, @called)
+  if @is_bar_up { @verdict_ends = @now + verdict }
+}
+
+// Stable sorts, from R1's last tie-break to its first.
+fn Model.first(self) -> Int? {
+  List
+    .filled_by(@people.size, who => who)
+    .filter(who => @people[who].attempt <= @story.attempts)
+    .sorted_by(who => @people[who].ended_at)
+    .sorted_by(who => @people[who].attempt)
+    .sorted_by(who => @people[who].kg)
+    .first()
+}
+
+fn Model.call_next(edit self) {
+  who = @first() else {
+    @exit_code = 0
+    return
+  }
+
+  person = @people[who]
+  (clock, ms) = if who == @called { ("long", long) } else { ("short", short) }
+  @stdout += "call {person.name} {person.attempt} {person.kg} {clock}\n"
+  @called = who
+  @calling_kg = person.kg
+  @clock_ends = @now + ms
+  @is_bar_up = false
+  @failures = 0
+  @call_platform()
+}
+
+fn Model.call_fails(edit self) {
+  @failures += 1
+  if @failures == 3 {
+    @stdout += "lost platform\n"
+    @exit_code = 4
+  } else {
+    @stdout += "retry {@people[@called].name} {if @is_bar_up { "verdict" } else { "bar" }}\n"
+    @call_platform()
+  }
+}
+
+fn Model.attempt_ends(edit self, word: Str) {
+  edit person = @people[@called]
+  @stdout += "{word} {person.name} {person.attempt} {@calling_kg}\n"
+  if word == "good" {
+    person.best = max(person.best, @calling_kg)
+    person.kg += 1
+  }
+
+  person.attempt += 1
+  person.changes = 0
+  person.floor = person.kg
+  person.ended_at = @stdout.size  // This grows with time, even within one millisecond.
+  @call_next()
+}
+
+fn Model.coach_returns(edit self, who: Int) {
+  person = @people[who]
+  if person.coach.outcome == "fail" {
+    @stdout += "lost coach {person.name}\n"
+    @people[who].coach = Pending {}
+    return
+  }
+
+  kg = person.coach.kg
+  refusals = [
+    ("done", person.attempt > @story.attempts),
+    ("late", who == @called and (@is_bar_up or @clock_ends - @now <= final)),
+    ("spent", person.changes == 2),
+    ("low", kg < person.floor or kg < @calling_kg),
+    ("same", kg == person.kg),
+  ]
+  answer = refusals.first_where(refusal => refusal.1)?.0 else "ok"
+  @stdout += "change {person.name} {kg} {answer}\n"
+  @people[who].coach = @make_call("coach", who)
+  if answer != "ok" { return }
+
+  @people[who].kg = kg
+  @people[who].changes += 1
+  if who != @called { return }
+
+  if @first() == who {
+    @calling_kg = kg
+  } else {
+    @stdout += "displaced {person.name}\n"
+    @call_next()
+  }
+}
