@@ -346,3 +346,47 @@ test "a session prints what the model does" (seed: Int) with scenarios {
     }
   })
 }
+
+// Checks what has to hold of a session's output, whichever way its ties were taken.
+fn expect_fair(story: model.Story, actual: CommandResult) {
+  lines = actual.stdout.lines()
+  var weight = 0, retries = 0, ended = Map<Text, Int>(), best = Map<Text, Text>()
+  for index, line in lines {
+    match line.split(' ').list() {
+      ["call", _, _, kg, _] => {
+        called_weight = kg.to_int() else panic("a weight is a number")
+        expect called_weight >= weight  // P5
+        weight = called_weight
+        retries = 0
+      }
+      [word, name, attempt, kg] if word is "good" | "bad" | "timeout" => {
+        ended.increment(name)
+        expect attempt.to_int() == ended.get(name)
+        if word == "good" { best[name] = kg }
+      }
+      ["displaced", name] => {
+        expect lines[index - 1].starts_with("change {name} ") and lines[index - 1].ends_with(" ok")
+      }
+      ["retry", ..] => retries += 1
+      else => {}
+    }
+  }
+
+  results = story.openings.map(((name, _)) => "result {name} {best.get(name) else "-"}\n")
+  expect actual.stdout.ends_with(results.join(""))
+  if lines.has("lost platform") {
+    expect actual.exit_code == 4 and retries == 2
+  } else {
+    expect actual.exit_code == 0
+    expect story.openings.all(((name, _)) => ended.get(name) == story.attempts)  // P6
+  }
+}
+
+// With the longest step, nearly every call returns at once.
+test "in any order of simultaneous events, weights never fall and no attempt is lost" (seed: Int)
+    with scenarios {
+  story = model.random_story(seed, each(100, 500, 1000))
+  with_scenario(story.file(), () => {
+    expect_fair(story, simulate(only: [], () => run_command("s.txt")))
+  })
+}
