@@ -2,7 +2,7 @@
 import io
 import sockets
 import tasks
-import ./board { Board, ConsoleBoard }
+import ./board { Backlog, Board, QueuedBoard }
 import ./controller
 import ./outside { Outside }
 import ./playback { Player, Remaining, Script }
@@ -17,14 +17,25 @@ fn main() -> u8 {
   // still gets its results.
   sockets.receive_signals([:int, :term], signals => {
     parsed = scenario.parse(file) catch malformed { return io.report(3, "{malformed}") }
-    report(play(parsed, signals))
+    ending = play(parsed, signals) catch e { return report_lost_output(e) }
+    report(ending)
   })
 }
 
 fn play(take parsed: Scenario, signals: sockets.SignalQueue) -> Ending {
   Scenario { settings, entrants, cues } = take parsed
-  with Script = Remaining { cues }, Outside = Player {}, Board = ConsoleBoard {} {
-    tasks.cancel_when(() => controller.run(settings, entrants), () => { _ = signals.next() })
+  with Script = Remaining { cues }, Outside = Player {} {
+    with Backlog = board.new_backlog(), Board = QueuedBoard {} {
+      // A signal cancels only the session, so that its last lines are still written.
+      (ending, _) = tasks.all(() => {
+        ending =
+          tasks.cancel_when(() => controller.run(settings, entrants), () => { _ = signals.next() })
+        board.close()
+        ending
+      }, board.write_lines)
+
+      ending
+    }
   }
 }
 
@@ -35,4 +46,9 @@ fn report(ending: Ending) -> u8 {
     :platform_lost => io.report(4, "platform lost")
     :stopped => io.report(5, "stopped")
   }
+}
+
+// The spec has no code for this, so these are the usual ones for a closed pipe and a failed write.
+fn report_lost_output(error: io.Error) -> u8 {
+  if error.reason is :closed { 141 } else { io.report(101, "output was lost: {error}") }
 }

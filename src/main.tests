@@ -390,3 +390,13 @@ test "in any order of simultaneous events, weights never fall and no attempt is 
     expect_fair(story, simulate(only: [], () => run_command("s.txt")))
   })
 }
+
+test "the session ends at the first line after its reader has gone" with scenarios {
+  with_scenario("lifter ann 100\n", () => {
+    process = start_command("s.txt")
+    wait(1s)
+    process.close_output()
+    expect process.wait_for_exit(1m) == 141
+    expect process.stderr() == ""
+  })
+}

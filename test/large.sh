@@ -1,0 +1,34 @@
+#!/bin/sh
+# Runs the built program, $PROGRAM, on large scenarios. It runs in an empty folder.
+set -eu
+
+echo "50 lifters take 6 attempts each."
+awk 'BEGIN {
+  print "set attempts 6"
+  for (n = 0; n < 50; n++) {
+    name = sprintf("abcdefghijklmn%c%c", 97 + int(n / 26), 97 + n % 26)
+    print "lifter", name, 500
+    for (i = 0; i < 6; i++) print "bar", name, 0, "up\nverdict", name, 0, "good"
+  }
+}' > s.txt
+"$PROGRAM" s.txt > out
+[ "$(grep -c '^good ' out)" = 300 ]
+[ "$(grep -c '^result [a-z]* 505$' out)" = 50 ]
+
+# Bob's coach asks a million times, which fills the pipe long before anything reads it. If that held
+# up the session, Ann's change would be late, or her verdict call would be made after Cat's change.
+echo "Neither a flood from one coach nor a slow reader holds up the session."
+awk 'BEGIN {
+  print "set short 2500\nset final 1000\nset attempts 1"
+  print "lifter ann 100\nlifter bob 110\nlifter cat 120"
+  print "coach ann 500 change 101\nbar ann 1000 up\nverdict ann 500 good"
+  print "coach cat 2500 change 105\nbar bob 2000 up\nverdict bob 0 bad"
+  print "bar cat 0 up\nverdict cat 0 good"
+  for (i = 0; i < 1000000; i++) print "coach bob 0 change 110"
+}' > s.txt
+"$PROGRAM" s.txt | { sleep 4; cat; } > out
+[ "$(grep -c '^change bob 110 ' out)" -gt 5000 ]
+grep -v '^change bob 110 ' out > rest
+printf '%s\n' 'call ann 1 100 short' 'change ann 101 ok' 'good ann 1 101' 'call bob 1 110 short' \
+  'change cat 105 low' 'bad bob 1 110' 'call cat 1 120 short' 'good cat 1 120' \
+  'result ann 101' 'result bob -' 'result cat 120' | diff - rest
