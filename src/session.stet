@@ -34,6 +34,27 @@ pub type Session {
   pub readonly ending: Ending? = none,
   ended_attempts: Size = 0,
 }
+  claim @calling.lifter < @lifters.size
+  claim every index, lifter in @lifters { lifter.start_number == index }
+
+  // Nobody is called without an attempt, or left needing a lighter bar than the one that's called.
+  claim if @ending is none { @lifters[@calling.lifter].attempts_left > 0 }
+  claim every lifter in @lifters {
+    if lifter.attempts_left > 0 { lifter.weight >= @lifters[@calling.lifter].weight }
+  }
+
+  // A session only finishes once everybody has had all of their attempts.
+  claim every lifter in @lifters {
+    lifter.attempt - 1 + lifter.attempts_left == @settings.attempts
+  }
+  claim if @ending == :finished {
+    every lifter in @lifters { lifter.attempts_left == 0 }
+  }
+
+  // The weight on the bar never falls.
+  claim every method {
+    @lifters[@calling.lifter].weight >= old @lifters[@calling.lifter].weight
+  }
 
 // Starts a session by calling its first lifter.
 pub fn Session.open(settings: Settings, entrants: [Entrant], now: MonotonicTime) -> Session {
@@ -54,6 +75,18 @@ pub fn Session.open(settings: Settings, entrants: [Entrant], now: MonotonicTime)
 pub fn Session.hear_platform(edit self, event: PlatformEvent, now: MonotonicTime) {
   require @ending is none
 
+  // Only a good lift changes a result.
+  claim @lifters.size == old @lifters.size
+  claim if event is not :good_lift {
+    every index, before in old @lifters { @lifters[index].best == before.best }
+  }
+
+  // A failed call costs nobody an attempt, and a failed bar call buys no time.
+  claim if event is :failed { @lifters == old @lifters }
+  claim if event is :failed and old @calling.awaited is :bar {
+    @calling.deadline == old @calling.deadline
+  }
+
   match event {
     :bar_up => @calling.await_verdict(@settings, now)
     :good_lift => @end_attempt(:good, now)
@@ -67,6 +100,17 @@ pub fn Session.hear_platform(edit self, event: PlatformEvent, now: MonotonicTime
 pub fn Session.hear_coach(edit self, lifter: StartNumber, answer: CoachAnswer, now: MonotonicTime) {
   require @ending is none and lifter < @lifters.size
 
+  // No coach can take the platform from another lifter, or restart their own lifter's clock.
+  claim if lifter != old @calling.lifter or @calling.lifter == old @calling.lifter {
+    @calling == old @calling
+  }
+
+  // No change costs anybody an attempt or a result, even if it displaces them.
+  claim @lifters.size == old @lifters.size
+  claim every index, before in old @lifters {
+    @lifters[index].attempts_left == before.attempts_left and @lifters[index].best == before.best
+  }
+
   match answer {
     :change(kg) => @request_change(lifter, kg, now)
     :failed => Board.show("lost coach {@lifters[lifter].name}")
@@ -76,6 +120,7 @@ pub fn Session.hear_coach(edit self, lifter: StartNumber, answer: CoachAnswer, n
 // R12
 pub fn Session.stop(edit self) {
   require @ending is none
+  claim @lifters == old @lifters
 
   Board.show("stopped")
   @ending = :stopped
@@ -89,6 +134,8 @@ pub fn Session.show_results(self) {
 }
 
 fn Session.request_change(edit self, asker: StartNumber, kg: Int, now: MonotonicTime) {
+  require @ending is none and asker < @lifters.size
+
   lifter = @lifters[asker]
   is_called = asker == @calling.lifter
   answer = changes.judge(changes.Request {
@@ -117,6 +164,8 @@ fn Session.request_change(edit self, asker: StartNumber, kg: Int, now: Monotonic
 }
 
 fn Session.end_attempt(edit self, outcome: Outcome, now: MonotonicTime) {
+  require @ending is none
+
   edit lifter = @lifters[@calling.lifter]
   Board.show("{outcome.name} {lifter.name} {lifter.attempt} {lifter.weight}")
   @ended_attempts += 1
