@@ -14,3 +14,15 @@
 5. Every lifter gets all of their attempts, and then the program ends with nothing waiting (P6).
 6. No coach can hold up the clock or another coach (P7).
 7. However the session ends, the results are printed, and count only lifts that were judged good.
+
+## Other rules that a user would notice
+- Only a line feed ends a scenario's line, and the last line needs none. A carriage return, a
+  byte-order mark or a stray space makes a bad line.
+- The argument is always a path, even if it begins with a dash.
+- A signal that comes before the file has been read ends the program as it would any other. One that
+  comes while the file is being checked stops the session just after its first call. One that comes
+  after the session has ended is ignored.
+- A slow reader of standard output doesn't hold up the session. The program waits for it to take the
+  last line before exiting, even after a signal.
+- If a line can't be written, the session ends: quietly with exit 141 if the pipe was closed, and
+  otherwise with `output was lost` and exit 101.
