@@ -1,6 +1,10 @@
 # Notes
 
 ## Open questions about the spec
+- R8 judges a change "when its answer is taken". If the process is suspended, we hear what came
+  meanwhile in its order (R13), but judge it at the time that the process goes on, and the clock
+  doesn't pause. So a change that came in time is `late` if the hold-up used up that time. To judge
+  it as of its arrival, the outside would have to say when each answer came.
 - R7 reads each coach "from the first calling on". We take that as the session's first calling, and
   not each lifter's own, since R10 has waiting lifters change their weights.
 - The scenario is "ASCII text", and comments "are skipped". We skip a comment whatever bytes it
@@ -14,6 +18,7 @@
 5. Every lifter gets all of their attempts, and then the program ends with nothing waiting (P6).
 6. No coach can hold up the clock or another coach (P7).
 7. However the session ends, the results are printed, and count only lifts that were judged good.
+8. Events that are well apart are heard in the order that they came, even after a hold-up (R13).
 
 ## Other rules that a user would notice
 - Only a line feed ends a scenario's line, and the last line needs none. A carriage return, a
@@ -22,6 +27,8 @@
 - A signal that comes before the file has been read ends the program as it would any other. One that
   comes while the file is being checked stops the session just after its first call. One that comes
   after the session has ended is ignored.
+- No call is made while the process is suspended. So a bar call that failed meanwhile is retried only
+  afterward, and if the clock has run out by then, the attempt times out.
 - A slow reader of standard output doesn't hold up the session. The program waits for it to take the
   last line before exiting, even after a signal.
 - If a line can't be written, the session ends: quietly with exit 141 if the pipe was closed, and

@@ -1,5 +1,8 @@
 // Makes the calls to the outside, watches the deadlines, and tells the session what happened.
-// One task owns the session. Each coach has a task of its own, which only passes answers on.
+//
+// One task owns the session. Each call and each deadline is awaited by a task of its own, which
+// only posts the news to the inbox. Those tasks are woken in the order that they fell due, even if
+// the process was held up until several had, so the session hears everything in order (R13).
 import queue
 import tasks
 import ./lifters { StartNumber }
@@ -7,33 +10,83 @@ import ./outside { CoachAnswer, Outside }
 import ./session { Calling, Ending, PlatformEvent, Session }
 import ./settings { Entrant, Settings }
 
-data CoachNews { lifter: StartNumber, answer: CoachAnswer }
+// A round is all that happens against one deadline: an attempt clock with each of its bar calls, or
+// one verdict call. Rounds are numbered, since the news of one can still be in the inbox when
+// something earlier ends it.
+type Round = Int
 
-// The answers that haven't been judged yet, in the order that they came.
-shared port Inbox = queue.Queue<CoachNews> { handle }
+type News = coach(StartNumber, CoachAnswer) | platform(Round, PlatformEvent)
 
-fn inbox(take request: queue.Request<CoachNews>) -> queue.Response<CoachNews> {
-  Inbox.handle(request)
+// What the session hasn't heard yet, in the order that it came.
+shared port Inbox = queue.Queue<News> { handle }
+
+fn inbox(take request: queue.Request<News>) -> queue.Response<News> { Inbox.handle(request) }
+
+fn post(news: News) {
+  if not queue.try_put(inbox, news) { panic("the inbox has no limit, and is never closed") }
 }
 
 // Runs a session to its end, and shows the results. A cancel stops the session.
 pub fn run(settings: Settings, entrants: [Entrant]) -> Ending {
   var session = Session.open(settings, entrants, Clock.monotonic())
 
-  // There's no limit on the inbox, so that one coach's answers never keep another's waiting for
+  // There's no limit on the inbox, so that one coach's answers never keep other news waiting for
   // room. It's emptied each time that the coaches have had a turn.
-  with Inbox = queue.Queue<CoachNews>.new(Size.largest()) {
-    tasks.all(
-      () => {
-        while session.ending is none { follow_platform_call(edit session) }
-        tasks.cancel_siblings()
-      },
+  with Inbox = queue.Queue<News>.new(Size.largest()) {
+    with_background(
       () => tasks.each_index(entrants.size, read_coach),
+      () => follow_rounds(edit session),
     )
   }
 
   session.show_results()
-  session.ending else panic("the loop only stops once the session has ended")
+  session.ending else panic("the rounds only stop once the session has ended")
+}
+
+fn follow_rounds(edit session: Session) {
+  var round = 0
+  while session.ending is none {
+    round += 1
+    deadline = session.calling.deadline
+
+    // The deadline is a task and not a time limit on the call. It has to keep its place among the
+    // news while a bar call is retried, and a call isn't made at all once its limit has passed.
+    with_background(
+      () => watch_deadline(deadline, round),
+      () => while follow_platform_call(edit session, round) is :same_round {},
+    )
+  }
+}
+
+type Progress = same_round | round_over
+
+// Makes the call that the calling is waiting for, and hears the news for as long as it lasts.
+fn follow_platform_call(edit session: Session, round: Round) -> Progress {
+  calling = session.calling
+  with_background(
+    () => if call_platform(calling) is some(event) { post(:platform(round, event)) },
+    () => hear_until_call_ends(edit session, round),
+  )
+}
+
+fn hear_until_call_ends(edit session: Session, round: Round) -> Progress {
+  calling = session.calling
+  while queue.pop(inbox) is :ok(news) {
+    match news {
+      :coach(lifter, answer) => {
+        session.hear_coach(lifter, answer, Clock.monotonic())
+        if session.calling.lifter != calling.lifter { return :round_over }
+      }
+      :platform(its_round, event) => if its_round == round {
+        session.hear_platform(event, Clock.monotonic())
+        is_bar_retried = event is :failed and calling.awaited is :bar and session.ending is none
+        return if is_bar_retried { :same_round } else { :round_over }
+      }
+    }
+  }
+
+  session.stop()
+  :round_over
 }
 
 // R7
@@ -45,44 +98,9 @@ fn read_coach(lifter: StartNumber) {
       :canceled => return
     }
 
-    is_delivered = queue.put(inbox, CoachNews { lifter, answer })
-    if answer is :failed or not is_delivered { return }
+    post(:coach(lifter, answer))
+    if answer is :failed { return }
   }
-}
-
-// Makes the call that the calling is waiting for, hears the coaches for as long as it lasts, and
-// handles whatever ends it.
-fn follow_platform_call(edit session: Session) {
-  calling = session.calling
-
-  // The deadline is a side of the race and not a time limit on the call, since a call isn't made
-  // at all once its limit has passed, and this one has to be made however little time is left. The
-  // call is the last side because that starts first, so it's also made before any displacement.
-  (is_displaced, overdue, answer) = tasks.race(
-    () => hear_coaches_until_displaced(edit session),
-    () => win_race(wait_for_deadline(calling)),
-    () => win_race(call_platform(calling)),
-  )
-
-  // Whatever else came at the same moment belongs to a calling that's over.
-  if is_displaced { return }
-
-  if (answer else overdue) is some(event) {
-    session.hear_platform(event, Clock.monotonic())
-  } else if tasks.is_canceled() {
-    session.stop()
-  }
-}
-
-// Returns false if it's canceled first, which leaves any unheard answers in the inbox.
-fn hear_coaches_until_displaced(edit session: Session) -> Bool {
-  called = session.calling.lifter
-  while queue.pop(inbox) is :ok(news) {
-    session.hear_coach(news.lifter, news.answer, Clock.monotonic())
-    if session.calling.lifter != called { return true }
-  }
-
-  false
 }
 
 // Returns none if the call is canceled.
@@ -102,15 +120,18 @@ fn call_platform(calling: Calling) -> PlatformEvent? {
   }
 }
 
-// Returns none if it's canceled first.
-fn wait_for_deadline(calling: Calling) -> PlatformEvent? {
-  if Timer.sleep(calling.deadline - Clock.monotonic()) is :woke { :overdue } else { none }
+fn watch_deadline(deadline: MonotonicTime, round: Round) {
+  if Timer.sleep(deadline - Clock.monotonic()) is :woke { post(:platform(round, :overdue)) }
 }
 
-// If the process is held up, a call and its deadline can both be due when it goes on. They're woken
-// in order, but `race` would let both finish before it canceled anything. So the earlier one
-// cancels the other itself.
-fn win_race(event: PlatformEvent?) -> PlatformEvent? {
-  tasks.cancel_siblings()
-  event
+// Starts `background`, and once that's waiting, runs `work`. The end of `work` cancels
+// `background`, but not the other way around.
+fn with_background<T>(background: concurrent fn(), work: fn() -> T) -> T {
+  (outcome, _) = tasks.all(() => {
+    outcome = work()
+    tasks.cancel_siblings()
+    outcome
+  }, background)
+
+  outcome
 }

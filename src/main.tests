@@ -333,6 +333,85 @@ test "a signal stops the session, and the unended attempt isn't recorded" with s
   })
 }
 
+// Runs a session of one attempt, in which the process is suspended from 100 ms to 2600 ms.
+fn expect_after_hold_up(items: [Str], lines: [Str]) {
+  with_scenario("set final 400\nset attempts 1\n{items.join("\n")}", () => {
+    process = start_command("s.txt")
+    wait(100ms)
+    process.signal(:stop)
+    wait(2500ms)
+    process.signal(:cont)
+    expect process.wait_for_exit(1m) == 0
+    expect process.stdout().lines() == lines
+  })
+}
+
+test "after a hold-up, a change still comes before a bar that went up later" with scenarios {
+  expect_after_hold_up(
+    [
+      "set short 5000",
+      "lifter ann 100",
+      "coach ann 500 change 105",
+      "bar ann 1500 up",
+      "verdict ann 200 good",
+    ],
+    ["call ann 1 100 short", "change ann 105 ok", "good ann 1 105", "result ann 105"],
+  )
+}
+
+test "after a hold-up, a change still comes after a bar that went up earlier" with scenarios {
+  expect_after_hold_up(
+    [
+      "set short 5000",
+      "lifter ann 100",
+      "coach ann 1500 change 105",
+      "bar ann 500 up",
+      "verdict ann 200 good",
+    ],
+    ["call ann 1 100 short", "change ann 105 late", "good ann 1 100", "result ann 100"],
+  )
+}
+
+// It's late because R8 judges it when it's taken, and by then no time remains.
+test "after a hold-up, a change that came before the clock ran out is answered" with scenarios {
+  expect_after_hold_up(
+    ["set short 2000", "lifter ann 100", "coach ann 500 change 105"],
+    ["call ann 1 100 short", "change ann 105 late", "timeout ann 1 100", "result ann -"],
+  )
+}
+
+test "after a hold-up, the clock keeps its place when a bar call is retried" with scenarios {
+  later = each("coach ann 2000 change 105", "bar ann 0 up")
+  expect_after_hold_up(
+    ["set short 1000", "lifter ann 100", "bar ann 500 fail", later, "verdict ann 0 good"],
+    ["call ann 1 100 short", "retry ann bar", "timeout ann 1 100", "result ann -"],
+  )
+}
+
+test "after a hold-up, a displaced lifter's bar isn't taken for the next one's" with scenarios {
+  expect_after_hold_up(
+    [
+      "set short 5000",
+      "lifter ann 100",
+      "lifter bob 102",
+      "coach ann 500 change 105",
+      "bar ann 1500 up",
+      "verdict bob 0 good",
+    ],
+    [
+      "call ann 1 100 short",
+      "change ann 105 ok",
+      "displaced ann",
+      "call bob 1 102 short",
+      "timeout bob 1 102",
+      "call ann 1 105 short",
+      "timeout ann 1 105",
+      "result ann -",
+      "result bob -",
+    ],
+  )
+}
+
 test "a session prints what the model does" (seed: Int) with scenarios {
   story = model.random_story(seed, 1)
   expected = model.predict(story)

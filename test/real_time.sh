@@ -40,10 +40,10 @@ start_until 'call ann 1 100 short'
 expect_end 0 'call ann 1 100 short' 'change ann 102 ok' 'displaced ann' 'call bob 1 101 short' \
   'bad bob 1 101' 'call ann 1 102 short' 'good ann 1 102' 'result ann 102' 'result bob -'
 
-# Suspends the program until both the 2 s clock and a bar call of the given length are due.
+# Runs Ann's one attempt with the given scenario lines, and suspends the program for 2.5 s just
+# after her call.
 hold_up() {
-  printf '%s\n' 'set short 2000' 'set final 1' 'set attempts 1' 'lifter ann 100' \
-    "bar ann $1 up" 'verdict ann 0 good' > s.txt
+  printf '%s\n' 'set final 400' 'set attempts 1' 'lifter ann 100' "$@" > s.txt
   start_until 'call ann 1 100 short'
   kill -STOP "$pid"
   sleep 2.5
@@ -51,7 +51,13 @@ hold_up() {
 }
 
 echo "After a hold-up, whichever of the bar and the clock was due first still wins."
-hold_up 1700
+hold_up 'set short 2000' 'bar ann 1700 up' 'verdict ann 0 good'
 expect_end 0 'call ann 1 100 short' 'good ann 1 100' 'result ann 100'
-hold_up 2300
+hold_up 'set short 2000' 'bar ann 2300 up' 'verdict ann 0 good'
 expect_end 0 'call ann 1 100 short' 'timeout ann 1 100' 'result ann -'
+
+echo "After a hold-up, a coach's answer keeps its place before the bar, and before the clock."
+hold_up 'set short 5000' 'coach ann 500 change 105' 'bar ann 1500 up' 'verdict ann 200 good'
+expect_end 0 'call ann 1 100 short' 'change ann 105 ok' 'good ann 1 105' 'result ann 105'
+hold_up 'set short 2000' 'coach ann 500 change 105'
+expect_end 0 'call ann 1 100 short' 'change ann 105 late' 'timeout ann 1 100' 'result ann -'
