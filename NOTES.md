@@ -29,6 +29,8 @@
   after the session has ended is ignored.
 - No call is made while the process is suspended. So a bar call that failed meanwhile is retried only
   afterward, and if the clock has run out by then, the attempt times out.
+- A signal that's sent to a suspended process counts from when it goes on, so the answers that came
+  before then are still heard.
 - A slow reader of standard output doesn't hold up the session. The program waits for it to take the
   last line before exiting, even after a signal.
 - If a line can't be written, the session ends: quietly with exit 141 if the pipe was closed, and

@@ -26,6 +26,12 @@ fn post(news: News) {
   if not queue.try_put(inbox, news) { panic("the inbox has no limit, and is never closed") }
 }
 
+// Waits for news. After a cancel it returns what had already come, and then none.
+fn next_news() -> News? {
+  _ = queue.wait_for_item(inbox)
+  if queue.try_pop(inbox) is :ok(news) { news } else { none }
+}
+
 // Runs a session to its end, and shows the results. A cancel stops the session.
 pub fn run(settings: Settings, entrants: [Entrant]) -> Ending {
   var session = Session.open(settings, entrants, Clock.monotonic())
@@ -71,7 +77,7 @@ fn follow_platform_call(edit session: Session, round: Round) -> Progress {
 
 fn hear_until_call_ends(edit session: Session, round: Round) -> Progress {
   calling = session.calling
-  while queue.pop(inbox) is :ok(news) {
+  while next_news() is some(news) {
     match news {
       :coach(lifter, answer) => {
         session.hear_coach(lifter, answer, Clock.monotonic())

@@ -28,8 +28,10 @@ fn play(take parsed: Scenario, signals: sockets.SignalQueue) -> Ending {
     with Backlog = board.new_backlog(), Board = QueuedBoard {} {
       // A signal cancels only the session, so that its last lines are still written.
       (ending, _) = tasks.all(() => {
-        ending =
-          tasks.cancel_when(() => controller.run(settings, entrants), () => { _ = signals.next() })
+        ending = tasks.cancel_when(
+          () => controller.run(settings, entrants),
+          () => wait_for_signal(signals),
+        )
         board.close()
         ending
       }, board.write_lines)
@@ -37,6 +39,13 @@ fn play(take parsed: Scenario, signals: sockets.SignalQueue) -> Ending {
       ending
     }
   }
+}
+
+// After a hold-up, a signal can be seen before the calls that returned meanwhile. The sleep puts it
+// behind them, so that its cancel doesn't discard their answers.
+fn wait_for_signal(signals: sockets.SignalQueue) {
+  _ = signals.next()
+  _ = tasks.sleep(0s)
 }
 
 // Says why the session ended early, if it did, and returns the exit code.

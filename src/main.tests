@@ -412,18 +412,91 @@ test "after a hold-up, a displaced lifter's bar isn't taken for the next one's" 
   )
 }
 
+test "a signal during a hold-up doesn't drop what had already come" with scenarios {
+  file = """
+    lifter ann 100
+    lifter bob 120
+    bar ann 0 up
+    coach bob 500 change 121
+    verdict ann 1000 good
+    coach ann 1500 change 105
+    """
+  with_scenario(file, () => {
+    process = start_command("s.txt")
+    wait(100ms)
+    process.signal(:stop)
+    wait(2500ms)
+    process.signal(:term)
+    process.signal(:cont)
+    expect process.wait_for_exit(10ms) == 5
+    expect process.stdout() == """
+      call ann 1 100 short
+      change bob 121 ok
+      good ann 1 100
+      call ann 2 101 long
+      change ann 105 ok
+      stopped
+      result ann 100
+      result bob -
+
+      """
+  })
+}
+
+fn expect_predicted(expected: model.Prediction, stdout: Str, exit_code: Int?) {
+  if expected.exit_code is not none {
+    expect stdout == expected.stdout
+    expect exit_code == expected.exit_code
+  } else {
+    expect stdout.first_bytes(expected.stdout.size) == expected.stdout
+  }
+}
+
 test "a session prints what the model does" (seed: Int) with scenarios {
   story = model.random_story(seed, 1)
-  expected = model.predict(story)
   with_scenario(story.file(), () => {
     actual = run_command("s.txt")
-    if expected.exit_code is some(exit_code) {
-      expect actual.stdout == expected.stdout
-      expect actual.exit_code == exit_code
-    } else {
-      expect actual.stdout.first_bytes(expected.stdout.size) == expected.stdout
-    }
+    expect_predicted(model.predict(story), actual.stdout, actual.exit_code)
   })
+}
+
+test "a session that's held up, and perhaps stopped, prints what the model does" (seed: Int)
+    with scenarios {
+  story = model.random_story(seed, 1)
+  interference = model.random_interference(seed)
+  signals: List<(Int, unix.SignalKind)> = [
+    (interference.suspend_at, :stop),
+    (interference.resume_at, :cont),
+    (interference.signal_at, :term),
+  ]
+
+  with_scenario(story.file(), () => {
+    process = start_command("s.txt")
+    started = Clock.monotonic()
+    for (ms, signal) in signals.sorted_by(((ms, _)) => ms) {
+      if ms == model.silent { break }
+      wait(started + Duration.from_ms(ms) - Clock.monotonic())
+      process.signal(signal)
+    }
+
+    exit_code = process.wait_for_exit(1m)
+    expect_predicted(model.predict(story, interference), process.stdout(), exit_code)
+  })
+}
+
+// A tie cuts a comparison short, so the two above would pass unnoticed if ties became common.
+test "the model predicts most sessions to their end" {
+  var undisturbed = 0, disturbed = 0
+  for seed in 0..100 {
+    story = model.random_story(seed, 1)
+    if model.predict(story).exit_code is not none { undisturbed += 1 }
+    if model.predict(story, model.random_interference(seed)).exit_code is not none {
+      disturbed += 1
+    }
+  }
+
+  expect undisturbed >= 80
+  expect disturbed >= 80
 }
 
 // Checks what has to hold of a session's output, whichever way its ties were taken.

@@ -52,11 +52,29 @@ pub fn Story.file(self) -> Text {
   file
 }
 
+// What's done to the process, in ms from its start. By default, nothing is.
+pub data Interference { suspend_at: Int = silent, resume_at: Int = silent, signal_at: Int = silent }
+
+// Suspends the process for long enough that several events fall due. It's then left to finish, or
+// gets a signal during the hold-up or after it.
+pub fn random_interference(seed: Int) -> Interference {
+  var rng = random.new(~seed)
+  suspend_at = 1 + rng.below(2 * short)
+  resume_at = suspend_at + 2 + rng.below(long)
+  signal_at = match rng.below(3) {
+    0 => silent
+    1 => resume_at - 1
+    else => resume_at + 1 + rng.below(2 * short)
+  }
+
+  Interference { suspend_at, resume_at, signal_at }
+}
+
 // There's no exit code if two events fell at the same moment. R13 leaves their order open, so the
 // output is then only what comes before them.
 pub data Prediction { stdout: Text, exit_code: Int? }
 
-const silent = 1 << 40
+pub const silent = 1 << 40
 
 // A call that has been made, and when it returns.
 data Pending { at: Int = silent, outcome: Text = "silence", kg: Int = 0 }
@@ -87,23 +105,31 @@ data Model {
   exit_code: Int? = none,
 }
 
-pub fn predict(story: Story) -> Prediction {
+pub fn predict(story: Story, interference: Interference = Interference {}) -> Prediction {
   var model = Model { story, people: story.openings.map(((name, kg)) => Person { name, kg }) }
   model.call_next()
   for who in 0..model.people.size { model.people[who].coach = model.make_call("coach", who) }
 
+  // A suspended process only gets its signal when it goes on.
+  Interference { suspend_at, resume_at, signal_at } = interference
+  stop_at = if suspend_at < signal_at < resume_at { resume_at } else { signal_at }
+
   while model.exit_code is none {
     deadline = if model.is_bar_up { model.verdict_ends } else { model.clock_ends }
-    times = model.people.map(person => person.coach.at) + [model.platform.at, deadline]
-    now = times.min() else panic("there's always a deadline")
-    if times.count(time => time == now) > 1 {
+    times = model.people.map(person => person.coach.at) + [model.platform.at, deadline, stop_at]
+    due = times.min() else panic("there's always a deadline")
+    if times.count(time => time == due) > 1 or due == suspend_at {
       return Prediction { stdout: model.stdout, exit_code: none }
     }
 
-    model.now = now
-    if model.people.find_where(person => person.coach.at == now) is some(who) {
+    // What falls due during a hold-up keeps its order, but is taken when the process goes on.
+    model.now = if suspend_at < due < resume_at { resume_at } else { due }
+    if due == stop_at {
+      model.stdout += "stopped\n"
+      model.exit_code = 5
+    } else if model.people.find_where(person => person.coach.at == due) is some(who) {
       model.coach_returns(who)
-    } else if now == deadline {
+    } else if due == deadline {
       if model.is_bar_up { model.call_fails() } else { model.attempt_ends("timeout") }
     } else if model.platform.outcome == "fail" {
       model.call_fails()

@@ -40,13 +40,17 @@ start_until 'call ann 1 100 short'
 expect_end 0 'call ann 1 100 short' 'change ann 102 ok' 'displaced ann' 'call bob 1 101 short' \
   'bad bob 1 101' 'call ann 1 102 short' 'good ann 1 102' 'result ann 102' 'result bob -'
 
-# Runs Ann's one attempt with the given scenario lines, and suspends the program for 2.5 s just
-# after her call.
-hold_up() {
+# Runs Ann's one attempt with the given scenario lines. It suspends the program just after her call,
+# and returns 2.5 s later.
+start_suspended() {
   printf '%s\n' 'set final 400' 'set attempts 1' 'lifter ann 100' "$@" > s.txt
   start_until 'call ann 1 100 short'
   kill -STOP "$pid"
   sleep 2.5
+}
+
+hold_up() {
+  start_suspended "$@"
   kill -CONT "$pid"
 }
 
@@ -61,3 +65,10 @@ hold_up 'set short 5000' 'coach ann 500 change 105' 'bar ann 1500 up' 'verdict a
 expect_end 0 'call ann 1 100 short' 'change ann 105 ok' 'good ann 1 105' 'result ann 105'
 hold_up 'set short 2000' 'coach ann 500 change 105'
 expect_end 0 'call ann 1 100 short' 'change ann 105 late' 'timeout ann 1 100' 'result ann -'
+
+echo "A signal during a hold-up doesn't drop what had already come."
+start_suspended 'lifter bob 110' 'bar ann 0 up' 'coach bob 500 change 111' 'verdict ann 1500 good'
+kill -TERM "$pid"
+kill -CONT "$pid"
+expect_end 5 'call ann 1 100 short' 'change bob 111 ok' 'good ann 1 100' 'call bob 1 111 short' \
+  stopped 'result ann 100' 'result bob -'
