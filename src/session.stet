@@ -75,16 +75,36 @@ pub fn Session.open(settings: Settings, entrants: [Entrant], now: MonotonicTime)
 pub fn Session.hear_platform(edit self, event: PlatformEvent, now: MonotonicTime) {
   require @ending is none
 
+  // An answer has to be to the call that's awaited, and not to one that was canceled.
+  require event is not :bar_up or @calling.awaited is :bar
+  require event is not (:good_lift | :bad_lift) or @calling.awaited is :verdict
+
+  spec was = old @calling
+  spec is_failure = event is :failed or (event is :overdue and was.awaited is :verdict)
+
   // Only a good lift changes a result.
   claim @lifters.size == old @lifters.size
   claim if event is not :good_lift {
     every index, before in old @lifters { @lifters[index].best == before.best }
   }
 
-  // A failed call costs nobody an attempt, and a failed bar call buys no time.
-  claim if event is :failed { @lifters == old @lifters }
-  claim if event is :failed and old @calling.awaited is :bar {
-    @calling.deadline == old @calling.deadline
+  // Neither a failure nor the bar's going up costs anybody an attempt, or the platform.
+  claim if is_failure or event is :bar_up {
+    @lifters == old @lifters and @calling.lifter == was.lifter
+  }
+
+  // R4 and R5: the third failure loses the platform, and nothing else does. An earlier one is
+  // retried, on the running clock for the bar, and with a new deadline for the verdict.
+  claim (@ending == :platform_lost) == (is_failure and was.failures >= 2)
+  claim if is_failure and was.failures < 2 {
+    deadline = if was.awaited is :bar { was.deadline } else { now + @settings.verdict }
+    @ending is none and @calling == Calling { ..was, deadline, failures: was.failures + 1 }
+  }
+
+  // R3: the bar stops the clock, and the verdict gets its own time. Earlier failures still count.
+  claim if event is :bar_up {
+    @ending is none
+      and @calling == Calling { ..was, awaited: :verdict, deadline: now + @settings.verdict }
   }
 
   match event {
