@@ -61,6 +61,9 @@ pub fn Lifter.end_attempt(edit self, is_good: Bool, order: Size) {
   claim @weight == old @weight + (if is_good { 1 } else { 0 })
   claim @floor == @weight and @changes == 0 and @last_ended == order
   claim if not is_good { @best == old @best }
+  claim if is_good {
+    @best == if old @best is some(kg) and kg > old @weight { kg } else { old @weight }
+  }
 
   if is_good {
     @best = max(@best else @weight, @weight)

@@ -51,6 +51,11 @@ pub type Session {
     every lifter in @lifters { lifter.attempts_left == 0 }
   }
 
+  // Nobody can go back to a weight that they've already lifted.
+  claim every lifter in @lifters {
+    lifter.floor <= lifter.weight and (lifter.best else 0) < lifter.floor
+  }
+
   // The weight on the bar never falls.
   claim every method {
     @lifters[@calling.lifter].weight >= old @lifters[@calling.lifter].weight
@@ -59,6 +64,23 @@ pub type Session {
 // Starts a session by calling its first lifter.
 pub fn Session.open(settings: Settings, entrants: [Entrant], now: MonotonicTime) -> Session {
   require not entrants.is_empty()
+
+  // Everybody starts at their opening weight, with all of their attempts and no result.
+  claim result.settings == settings and result.ending is none
+  claim result.lifters.size == entrants.size
+  claim every index, entrant in entrants {
+    result.lifters[index] == Lifter {
+      start_number: index,
+      name: entrant.name,
+      weight: entrant.opening_weight,
+      attempts_left: settings.attempts,
+      attempt: 1,
+      floor: 1,
+      changes: 0,
+      last_ended: 0,
+      best: none,
+    }
+  }
 
   lifters = List.filled_by(entrants.size, start_number => Lifter {
     start_number,
@@ -81,11 +103,28 @@ pub fn Session.hear_platform(edit self, event: PlatformEvent, now: MonotonicTime
 
   spec was = old @calling
   spec is_failure = event is :failed or (event is :overdue and was.awaited is :verdict)
+  spec ends_attempt = event is :good_lift | :bad_lift or (event is :overdue and was.awaited is :bar)
 
-  // Only a good lift changes a result.
+  // Nobody's record changes but the called lifter's.
   claim @lifters.size == old @lifters.size
-  claim if event is not :good_lift {
-    every index, before in old @lifters { @lifters[index].best == before.best }
+  claim every index, other in old @lifters {
+    if index != was.lifter { @lifters[index] == other }
+  }
+
+  // A good lift makes the called weight their best, and nothing else changes or worsens a result.
+  spec before = old @lifters[was.lifter]
+  claim @lifters[was.lifter].best == if event is :good_lift { before.weight } else { before.best }
+  claim (@lifters[was.lifter].best else 0) >= (before.best else 0)
+
+  // R6: a verdict or the end of the clock uses exactly one attempt.
+  claim if ends_attempt {
+    after = @lifters[was.lifter]
+    after.name == before.name
+      and after.attempt == before.attempt + 1
+      and after.attempts_left == before.attempts_left - 1
+      and after.weight == before.weight + (if event is :good_lift { 1 } else { 0 })
+      and after.floor == after.weight
+      and after.changes == 0
   }
 
   // Neither a failure nor the bar's going up costs anybody an attempt, or the platform.
