@@ -2,7 +2,7 @@
 // each event is judged whole, at the time that it's given.
 import ./board { Board }
 import ./changes
-import ./lifters { Lifter, StartNumber, clock_length, follows_self, next_lifter }
+import ./lifters { Lifter, StartNumber, clock_length, follows_self, goes_before, next_lifter }
 import ./outside { CoachAnswer }
 import ./settings { Entrant, Settings }
 
@@ -56,14 +56,34 @@ pub type Session {
     lifter.floor <= lifter.weight and (lifter.best else 0) < lifter.floor
   }
 
+  claim every lifter in @lifters { lifter.last_ended <= @ended_attempts }
+
   // The weight on the bar never falls.
   claim every method {
     @lifters[@calling.lifter].weight >= old @lifters[@calling.lifter].weight
   }
+  claim every method { @settings == old @settings }
+
+// R1: this lifter has an attempt left, and nobody else who has one goes before them.
+spec fn is_first(lifters: [Lifter], who: StartNumber) -> Bool {
+  who < lifters.size and lifters[who].attempts_left > 0 and every other in lifters {
+    if other.attempts_left > 0 { not goes_before(other, lifters[who]) }
+  }
+}
+
+// R1 and R3: the first lifter is called afresh, with all of `clock` left at `now`.
+spec fn Session.has_new_calling(self, clock: Duration, now: MonotonicTime) -> Bool {
+  is_first(@lifters, @calling.lifter)
+    and @calling.deadline == now + clock
+    and @calling.awaited is :bar
+    and @calling.failures == 0
+}
 
 // Starts a session by calling its first lifter.
 pub fn Session.open(settings: Settings, entrants: [Entrant], now: MonotonicTime) -> Session {
   require not entrants.is_empty()
+
+  claim result.has_new_calling(settings.short, now)
 
   // Everybody starts at their opening weight, with all of their attempts and no result.
   claim result.settings == settings and result.ending is none
@@ -125,6 +145,13 @@ pub fn Session.hear_platform(edit self, event: PlatformEvent, now: MonotonicTime
       and after.weight == before.weight + (if event is :good_lift { 1 } else { 0 })
       and after.floor == after.weight
       and after.changes == 0
+      and every other in old @lifters { other.last_ended < after.last_ended }
+  }
+
+  // R2: the next lifter is then called at once, on the long clock if it's the same one.
+  claim if ends_attempt and @ending != :finished {
+    clock = if @calling.lifter == was.lifter { @settings.long } else { @settings.short }
+    @ending is none and @has_new_calling(clock, now)
   }
 
   // Neither a failure nor the bar's going up costs anybody an attempt, or the platform.
@@ -155,12 +182,32 @@ pub fn Session.hear_platform(edit self, event: PlatformEvent, now: MonotonicTime
   }
 }
 
+// R8, in terms of the session's own state.
+spec fn Session.allows(self, asker: StartNumber, kg: Int, now: MonotonicTime) -> Bool {
+  lifter = @lifters.get(asker) else return false
+  is_in_time = @calling.awaited is :bar and @calling.deadline - now > @settings.final
+  lifter.attempts_left > 0
+    and (asker != @calling.lifter or is_in_time)
+    and lifter.changes < 2
+    and kg >= lifter.floor
+    and kg >= @lifters[@calling.lifter].weight
+    and kg != lifter.weight
+}
+
 // R7 to R10
 pub fn Session.hear_coach(edit self, lifter: StartNumber, answer: CoachAnswer, now: MonotonicTime) {
   require @ending is none and lifter < @lifters.size
 
   // No coach can take the platform from another lifter, or restart their own lifter's clock.
   claim if lifter != old @calling.lifter or @calling.lifter == old @calling.lifter {
+    @calling == old @calling
+  }
+
+  // R9: only an accepted change displaces its lifter, and it does unless they're still first.
+  spec is_accepted = answer is :change(kg) and (old self).allows(lifter, kg, now)
+  claim if is_accepted and lifter == old @calling.lifter and not is_first(@lifters, lifter) {
+    @calling.lifter != lifter and @has_new_calling(@settings.short, now)
+  } else {
     @calling == old @calling
   }
 
