@@ -203,8 +203,23 @@ pub fn Session.hear_coach(edit self, lifter: StartNumber, answer: CoachAnswer, n
     @calling == old @calling
   }
 
-  // R9: only an accepted change displaces its lifter, and it does unless they're still first.
+  // A change that the rules allow sets that lifter's weight and is counted. Any other, or a coach's
+  // failure, leaves the whole session as it was.
   spec is_accepted = answer is :change(kg) and (old self).allows(lifter, kg, now)
+  claim if answer is :change(kg) and is_accepted {
+    before = old @lifters[lifter]
+    @lifters[lifter] == Lifter { ..before, weight: kg, changes: before.changes + 1 }
+  } else {
+    identical(self, old self)
+  }
+
+  // No coach can end the session, or touch another lifter's record.
+  claim @ending is none
+  claim every index, other in old @lifters {
+    if index != lifter { @lifters[index] == other }
+  }
+
+  // R9: only an accepted change displaces its lifter, and it does unless they're still first.
   claim if is_accepted and lifter == old @calling.lifter and not is_first(@lifters, lifter) {
     @calling.lifter != lifter and @has_new_calling(@settings.short, now)
   } else {
@@ -226,7 +241,7 @@ pub fn Session.hear_coach(edit self, lifter: StartNumber, answer: CoachAnswer, n
 // R12
 pub fn Session.stop(edit self) {
   require @ending is none
-  claim @lifters == old @lifters
+  claim @lifters == old @lifters and @ending == :stopped
 
   Board.show("stopped")
   @ending = :stopped
