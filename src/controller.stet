@@ -34,6 +34,9 @@ fn next_news() -> News? {
 
 // Runs a session to its end, and shows the results. A cancel stops the session.
 pub fn run(settings: Settings, entrants: [Entrant]) -> Ending {
+  claim Session.show_results.calls.size == 1
+  claim before Session.show_results(shown) { shown.ending is not none }
+
   var session = Session.open(settings, entrants, Clock.monotonic())
 
   // There's no limit on the inbox, so that one coach's answers never keep other news waiting for

@@ -36,6 +36,16 @@ Malformed is Shown {
 }
 
 pub fn parse(file: [u8]) -> Scenario {
+  claim never panics
+
+  // What's accepted is within the spec's limits, and each lifter has their queues.
+  claim if succeeds {
+    1 <= result.entrants.size <= 50
+      and result.cues.size == result.entrants.size
+      and 1ms <= result.settings.final < result.settings.short <= result.settings.long <= 10m
+      and 1ms <= result.settings.verdict <= 10m
+  }
+
   var parser = Parser {}, line_number = 0
   for line in file.split('\n') {
     line_number += 1
@@ -50,6 +60,8 @@ pub fn parse(file: [u8]) -> Scenario {
 }
 
 type Parser { scenario: Scenario = Scenario {}, keys_set: Set<Text> = Set() }
+  claim @scenario.cues.size == @scenario.entrants.size
+
 type BadLine {}
 
 fn Parser.read_line(edit self, line: [u8]) {

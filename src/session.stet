@@ -248,6 +248,14 @@ pub fn Session.stop(edit self) {
 }
 
 pub fn Session.show_results(self) {
+  claim Board.show.calls.size == @lifters.size
+  claim every index, lifter in @lifters {
+    Board.show.calls[index].args.line == match lifter.best {
+      some(kg) => "result {lifter.name} {kg}"
+      none => "result {lifter.name} -"
+    }
+  }
+
   for lifter in @lifters {
     best = if lifter.best is some(kg) { "{kg}" } else { "-" }
     Board.show("result {lifter.name} {best}")
