@@ -34,6 +34,7 @@ fn next_news() -> News? {
 
 // Runs a session to its end, and shows the results. A cancel stops the session.
 pub fn run(settings: Settings, entrants: [Entrant]) -> Ending {
+  require not entrants.is_empty()
   claim Session.show_results.calls.size == 1
   claim before Session.show_results(shown) { shown.ending is not none }
 

@@ -305,6 +305,18 @@ test "silent and failing coaches hold up neither the clock nor another coach" wi
   })
 }
 
+test "the last of 50 coaches is heard on time while all the others are silent" with scenarios {
+  names = List.filled_by(50, n => "{"a".repeat(1 + n / 8)}{"b".repeat(n % 8)}")
+  lifters = names.map(name => "lifter {name} 100\n").join("")
+  with_scenario("{lifters}coach {names[49]} 1000 change 101\n", () => {
+    process = start_command("s.txt")
+    wait(1010ms)
+    expect process.stdout() == "call a 1 100 short\nchange {names[49]} 101 ok\n"
+    process.signal(:term)
+    expect process.wait_for_exit(10ms) == 5
+  })
+}
+
 test "a signal stops the session, and the unended attempt isn't recorded" with scenarios {
   file = """
     lifter ann 100

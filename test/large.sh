@@ -13,6 +13,8 @@ awk 'BEGIN {
 }' > s.txt
 "$PROGRAM" s.txt > out
 [ "$(grep -c '^good ' out)" = 300 ]
+[ "$(grep -c '^call [a-z]* 6 505 short$' out)" = 50 ]
+[ "$(grep -c '^good [a-z]* 6 505$' out)" = 50 ]
 [ "$(grep -c '^result [a-z]* 505$' out)" = 50 ]
 
 # Bob's coach asks a million times, which fills the pipe long before anything reads it. If that held

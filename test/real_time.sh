@@ -40,6 +40,15 @@ start_until 'call ann 1 100 short'
 expect_end 0 'call ann 1 100 short' 'change ann 102 ok' 'displaced ann' 'call bob 1 101 short' \
   'bad bob 1 101' 'call ann 1 102 short' 'good ann 1 102' 'result ann 102' 'result bob -'
 
+echo "If a line can't be written, the session ends at once and says so."
+if [ -w /dev/full ]; then
+  echo 'lifter ann 100' > s.txt
+  code=0
+  timeout 10 "$PROGRAM" s.txt > /dev/full 2> err || code=$?
+  [ "$code" = 101 ]
+  grep -q '^output was lost' err
+fi
+
 # Runs Ann's one attempt with the given scenario lines. It suspends the program just after her call,
 # and returns 2.5 s later.
 start_suspended() {
