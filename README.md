@@ -36,21 +36,41 @@ To use real devices, provide the port in src/outside.stet in place of src/playba
 ## What's proved
 - The spec's P1 to P4: the functions that judge a change, pick the next lifter, choose the clock's
   length and apply a change do what it says, for every input.
-- Whatever events a session hears, in whatever order:
-  - The called weight never falls, and nobody is called without an attempt left.
-  - It doesn't count as finished until everybody has had exactly their attempts.
-  - No change takes the platform from another lifter, restarts a running clock or uses an attempt.
-  - A failed call to the platform uses no attempt, and a failed bar call doesn't move the clock.
-  - Only a good lift changes a lifter's best weight.
+- Whatever events a session hears, in whatever order and at whatever times:
+  - Each new calling is of R1's first lifter, and its deadline is exactly the short or long clock
+    that R2 gives them. The called weight never falls.
+  - A change takes effect exactly when R8 allows it, and sets only that lifter's weight and count. A
+    refused change, or a coach's failure, leaves the session as it was.
+  - A lifter is displaced exactly when their own accepted change leaves somebody else first. No
+    change uses an attempt or restarts the clock of a lifter who stays called.
+  - A failed bar or verdict call uses no attempt, and nor does a verdict call that runs out of time.
+    The third such failure in a calling loses the platform, and nothing else does. Before that, a
+    failed bar call keeps the clock, and each verdict call gets its whole time.
+  - A verdict or a timeout uses one of the called lifter's attempts, as R6 says, and changes nobody
+    else's record. The session isn't finished until everybody has had exactly their attempts.
+  - A good lift makes the called weight that lifter's best. Nothing else changes anybody's best, and
+    it never falls.
+- However a session ends, its results are shown once, with each lifter's name and best in file order.
+- No scenario file makes the parser panic. One that's accepted has 1 to 50 lifters, and clock
+  settings that are within their limits and in relation.
+
+These proofs start where the session is told of an event and its time, and stop at its state, or at
+the result lines that it hands over for writing.
 
 ## What's only tested
-- That the session gives those four functions the right facts, and prints the right lines. The whole
-  program is compared with a plain model of the spec on random scenarios, in simulated time.
-- All of the waiting: deadlines, cancels and signals, that a session does end, and that no coach
-  delays the clock or another coach (P7). P5 and P6 are tested on the printed lines, with
-  simultaneous events taken in many orders.
-- Reading the scenario, and the messages and exit codes.
-- On the built program, by the scripts in test/: real signals, a suspended process, 50 lifters with 6
-  attempts each, and a million changes with a slow reader.
+- That the session is told of the right events, in the right order and at the right times. That's
+  all of the waiting: deadlines, cancels and signals, that a session does end, and that no coach
+  delays the clock or another coach (P7).
+- The text of every line but the results, including which refusal a change gets, and that the lines
+  reach standard output.
+- For both of those, the whole program is compared with a plain model of the spec on random
+  scenarios, in simulated time, also with a hold-up and a signal at random moments. P5 and P6 are
+  tested on the printed lines, with simultaneous events taken in many orders.
+- Which scenarios are accepted and what's read from them, and the messages and exit codes.
+- On the built program, by the scripts in test/: real signals, a suspended process, a failed write,
+  50 lifters with 6 attempts each, and a million changes with a slow reader.
 
-Indexes and arithmetic that the compiler can't prove safe are checked at run time.
+## What's checked at run time
+The program panics if a session is told of anything after it has ended, of a verdict while it awaits
+the bar, or of the bar's going up while it awaits a verdict. It also checks any indexes and
+arithmetic that the compiler can't prove safe.
