@@ -10,6 +10,8 @@ import ./outside { CoachAnswer, Outside }
 import ./session { Calling, Ending, PlatformEvent, Session }
 import ./settings { Entrant, Settings }
 
+const max_idle_time = 100ms
+
 // A round is all that happens against one deadline: an attempt clock with each of its bar calls, or
 // one verdict call. Rounds are numbered, since the news of one can still be in the inbox when
 // something earlier ends it.
@@ -44,7 +46,9 @@ pub fn run(settings: Settings, entrants: [Entrant]) -> Ending {
   // room. It's emptied each time that the coaches have had a turn.
   with Inbox = queue.Queue<News>.new(Size.largest()) {
     with_background(
-      () => tasks.each_index(entrants.size, read_coach),
+      () => {
+        _ = tasks.all(keep_waits_exact, () => tasks.each_index(entrants.size, read_coach))
+      },
       () => follow_rounds(edit session),
     )
   }
@@ -132,6 +136,13 @@ fn call_platform(calling: Calling) -> PlatformEvent? {
 
 fn watch_deadline(deadline: MonotonicTime, round: Round) {
   if Timer.sleep(deadline - Clock.monotonic()) is :woke { post(:platform(round, :overdue)) }
+}
+
+// Linux may wake a process late by a thousandth of the time that it was idle, which is 60 ms for
+// one short clock, and enough to reorder events after a few (R13). So it's never left idle for
+// long. Cutting the waits themselves into pieces would lose their order after a hold-up.
+fn keep_waits_exact() {
+  while Timer.sleep(max_idle_time) is :woke {}
 }
 
 // Starts `background`, and once that's waiting, runs `work`. The end of `work` cancels
