@@ -399,6 +399,19 @@ test "a signal stops the session, and the unended attempt isn't recorded" with s
   })
 }
 
+test "a signal while the file is being read calls nobody, and gets its results" with scenarios {
+  with_scenario("lifter ann 100\nlifter bob 90\nbar bob 0 up\nverdict bob 0 good\n", () => {
+    simulate(replay: "slow(Fs.read, 1, 2s)", () => {
+      process = start_command("s.txt")
+      wait(1s)
+      process.signal(each(unix.SignalKind.int, :term))
+      expect process.wait_for_exit(2s) == 5
+      expect process.stdout() == "stopped\nresult ann -\nresult bob -\n"
+      expect process.stderr() == "stopped\n"
+    })
+  })
+}
+
 // Runs a session of one attempt, in which the process is suspended from 100 ms to 2600 ms.
 fn expect_after_hold_up(items: [Str], lines: [Str]) {
   with_scenario("set final 400\nset attempts 1\n{items.join("\n")}", () => {

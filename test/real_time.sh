@@ -33,6 +33,25 @@ for signal in INT TERM; do
   echo stopped | diff - err
 done
 
+echo "A signal stops the wait for a scenario that's still coming down a pipe."
+mkfifo pipe
+for signal in TERM INT; do
+  "$PROGRAM" pipe > out 2> err &
+  pid=$!
+  exec 3> pipe  # This waits until the program has opened it.
+  echo 'lifter ann 100' >&3
+  kill -"$signal" "$pid"
+  expect_end 5 stopped
+  echo stopped | diff - err
+  exec 3>&-
+done
+
+echo "A scenario that has all come down a pipe is run."
+printf '%s\n' 'set attempts 1' 'lifter ann 100' 'bar ann 0 up' 'verdict ann 0 good' \
+  | "$PROGRAM" /dev/stdin > out &
+pid=$!
+expect_end 0 'call ann 1 100 short' 'good ann 1 100' 'result ann 100'
+
 echo "A bar call that's canceled at once has still used its entry."
 printf '%s\n' 'set attempts 1' 'lifter ann 100' 'lifter bob 101' 'coach ann 0 change 102' \
   'bar ann 5000 fail' 'bar ann 0 up' 'verdict ann 0 good' 'bar bob 0 up' 'verdict bob 0 bad' > s.txt
