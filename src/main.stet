@@ -9,6 +9,11 @@ import ./playback { Player, Remaining, Script }
 import ./scenario { Scenario }
 import ./session { Ending }
 
+// R12 holds before the session too. Signals are caught by the time that the file is read, and
+// nobody is called if one has come.
+claim before io.read inside sockets.receive_signals { true }
+claim before play { last sockets.SignalQueue.next returned none }
+
 fn main() -> u8 {
   [argument] = Env.args() else return io.report(1, "usage: one scenario file")
   file = io.read("{argument}") catch _ { return io.report(2, "missing scenario") }
