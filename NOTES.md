@@ -24,9 +24,10 @@
 - Only a line feed ends a scenario's line, and the last line needs none. A carriage return, a
   byte-order mark or a stray space makes a bad line.
 - The argument is always a path, even if it begins with a dash.
-- A signal that comes before the file has been read ends the program as it would any other. One that
-  comes while the file is being checked stops the session just after its first call. One that comes
-  after the session has ended is ignored.
+- After a signal that comes before the first call, nobody is called. A regular file is still read and
+  checked whole, so it gets its results, or exit 3 if it's malformed. A pipe or a terminal that
+  hasn't ended is given up on, and `stopped` then has no results after it.
+- A signal that comes after the session has ended is ignored.
 - No call is made while the process is suspended. So a bar call that failed meanwhile is retried only
   afterward, and if the clock has run out by then, the attempt times out.
 - A signal that's sent to a suspended process counts from when it goes on, so the answers that came

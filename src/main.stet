@@ -8,6 +8,7 @@ import ./outside { Outside }
 import ./playback { Player, Remaining, Script }
 import ./scenario { Scenario }
 import ./session { Ending }
+import ./settings { Entrant }
 
 // R12 holds before the session too. Signals are caught by the time that the file is read, and
 // nobody is called if one has come.
@@ -16,15 +17,44 @@ claim before play { last sockets.SignalQueue.next returned none }
 
 fn main() -> u8 {
   [argument] = Env.args() else return io.report(1, "usage: one scenario file")
-  file = io.read("{argument}") catch _ { return io.report(2, "missing scenario") }
+  sockets.receive_signals([:int, :term], signals => run_file("{argument}", signals))
+}
 
-  // Signals are caught from here on, so that one that comes while a long file is being checked
-  // still gets its results.
-  sockets.receive_signals([:int, :term], signals => {
-    parsed = scenario.parse(file) catch malformed { return io.report(3, "{malformed}") }
-    ending = play(parsed, signals) catch e { return report_lost_output(e) }
-    report(ending)
-  })
+fn run_file(path: Path, signals: sockets.SignalQueue) -> u8 {
+  file = match read_file(path, signals) {
+    :whole(bytes) => bytes
+    :unreadable => return io.report(2, "missing scenario")
+    :interrupted => return stop_before_start([])
+  }
+
+  parsed = scenario.parse(file) catch malformed { return io.report(3, "{malformed}") }
+  if signals.next(wait: 0s) is not none { return stop_before_start(parsed.entrants) }
+
+  ending = play(parsed, signals) catch e { return report_lost_output(e) }
+  report(ending)
+}
+
+type Reading = whole(List<u8>) | unreadable | interrupted
+
+// A regular file is read to its end even after a signal, since the results need its lifters. A pipe
+// or a terminal may never end, so a signal interrupts the wait for it.
+fn read_file(path: Path, signals: sockets.SignalQueue) -> Reading {
+  stat = io.stat(path) catch _ { none }
+  if stat?.kind == :file { return read_to_end(path) }
+
+  (reading, signal) = tasks.race(() => read_to_end(path), () => signals.next())
+  if signal is none { reading } else { :interrupted }
+}
+
+fn read_to_end(path: Path) -> Reading {
+  :whole(io.read(path) catch _ { return :unreadable })
+}
+
+// R12, where nobody has been called yet.
+fn stop_before_start(entrants: [Entrant]) -> u8 {
+  results = entrants.map(entrant => "result {entrant.name} -\n").join("")
+  io.write_stdout("stopped\n{results}") catch e { return report_lost_output(e) }
+  report(:stopped)
 }
 
 fn play(take parsed: Scenario, signals: sockets.SignalQueue) -> Ending {
