@@ -31,7 +31,9 @@ That prints each of these lines as it happens. Ctrl-C stops a session and prints
     result ann -
     result bob 102
 
-To use real devices, provide the port in src/outside.stet in place of src/playback.stet.
+To use real devices, provide the port in src/outside.stet in place of src/playback.stet. After a
+hold-up, answers are heard in the order that their calls return. Playback's calls are timers, which
+return in the order that they fell due, and a provider for devices would have to see to that itself.
 
 ## What's proved
 - The spec's P1 to P4: the functions that judge a change, pick the next lifter, choose the clock's
@@ -50,11 +52,14 @@ To use real devices, provide the port in src/outside.stet in place of src/playba
     else's record. The session isn't finished until everybody has had exactly their attempts.
   - A good lift makes the called weight that lifter's best. Nothing else changes anybody's best, and
     it never falls.
-- However a session ends, its results are shown once, with each lifter's name and best in file order.
+- However a session ends, its results are shown once, with each lifter's name and best, in the order
+  that the session was given them.
+- The file is only read while signals are being caught, and a session only starts if the last look
+  for one found none. Which signals are caught is only tested.
 - No scenario file makes the parser panic. One that's accepted has 1 to 50 lifters, and clock
   settings that are within their limits and in relation.
 
-These proofs start where the session is told of an event and its time, and stop at its state, or at
+The session's proofs start where it's told of an event and its time, and stop at its state, or at
 the result lines that it hands over for writing.
 
 ## What's only tested
@@ -66,9 +71,13 @@ the result lines that it hands over for writing.
 - For both of those, the whole program is compared with a plain model of the spec on random
   scenarios, in simulated time, also with a hold-up and a signal at random moments. P5 and P6 are
   tested on the printed lines, with simultaneous events taken in many orders.
-- Which scenarios are accepted and what's read from them, and the messages and exit codes.
+- That every call and deadline takes just its time, on a simulated timer that's late as Linux's is.
+- Which scenarios are accepted and what's read from them, that the lifters reach the session in file
+  order, and the messages and exit codes.
+- What's printed after a signal that comes before the first call, including the results.
 - On the built program, by the scripts in test/: real signals, a suspended process, a failed write,
-  50 lifters with 6 attempts each, and a million changes with a slow reader.
+  a scenario in a pipe, 50 lifters with 6 attempts each, and a million changes with a slow reader.
+  slow/long_waits.sh tries long real waits, and is run by hand.
 
 ## What's checked at run time
 The program panics if a session is told of anything after it has ended, of a verdict while it awaits
