@@ -1,22 +1,31 @@
 # Notes
 
 ## Open questions about the spec
-None.
+- R8 judges a change when it's taken, and we do the same with a halt, a resume and a loaded bar. So
+  a halt that comes while the process is suspended only stands the clock once the process goes on.
+  If the clock has run out by then, it doesn't stand: `halted` is printed with no `clock` line, the
+  bar call is canceled, and the attempt times out in spite of the halt (P8). To give that time back,
+  the outside would have to say when each answer came.
 
 ## Rules that must always hold
 1. Nobody is called out of turn, and the weight on the bar never goes down (R1, P2, P5).
-2. A lifter gets the whole clock that's due to them, and no more (R2, R3, P3).
+2. A lifter gets the whole clock that's due to them, and no more, however often it stands. It times
+   out as soon as it has run its whole length (R2, R3, R16, P3, P8).
 3. A change is accepted exactly when the rules allow it, and a refused one costs nothing (R8, P1, P4).
 4. Nobody loses the platform to another lifter's change, or an attempt to being displaced (R9, R10).
 5. Every lifter gets all of their attempts, and then the program ends with nothing waiting (P6).
-6. No coach can hold up the clock or another coach (P7).
+6. No coach can hold up another coach, or stop the clock except by the called lifter's accepted
+   change (P7).
 7. However the session ends, the results are printed, and count only lifts that were judged good.
 8. Events that are well apart are heard in the order that they came, even after long waits or a
    hold-up (R13).
+9. A bar only goes up when it holds the called weight and no halt is in force (P9).
+10. No silent or failing loader or jury leaves the session waiting forever (P10).
 
 ## Other rules that a user would notice
 - Only a line feed ends a scenario's line, and the last line needs none. A carriage return, a
   byte-order mark or a stray space makes a bad line.
+- `set loading` may come anywhere in the file, even after the `load` lines.
 - The argument is always a path, even if it begins with a dash.
 - After a signal that comes before the first call, nobody is called. A regular file is still read and
   checked whole, so it gets its results, or exit 3 if it's malformed. A pipe or a terminal that
