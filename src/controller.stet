@@ -7,14 +7,14 @@ import queue
 import tasks
 import ./lifters { StartNumber }
 import ./outside { CoachAnswer, Outside }
-import ./session { Calling, Ending, PlatformEvent, Session }
+import ./session { Ending, PlatformCall, PlatformEvent, Session }
 import ./settings { Entrant, Settings }
 
 const max_idle_time = 100ms
 
-// A round is all that happens against one deadline: an attempt clock with each of its bar calls, or
-// one verdict call. Rounds are numbered, since the news of one can still be in the inbox when
-// something earlier ends it.
+// A round is all that happens against one deadline: one run of an attempt clock with each of its
+// bar calls, or one load or verdict call. Rounds are numbered, since the news of one can still be
+// in the inbox when something earlier ends it.
 type Round = Int
 
 type News = coach(StartNumber, CoachAnswer) | platform(Round, PlatformEvent)
@@ -76,24 +76,24 @@ type Progress = same_round | round_over
 
 // Makes the call that the calling is waiting for, and hears the news for as long as it lasts.
 fn follow_platform_call(edit session: Session, round: Round) -> Progress {
-  calling = session.calling
+  call = session.awaited_call()
   with_background(
-    () => if call_platform(calling) is some(event) { post(:platform(round, event)) },
+    () => if call_platform(call) is some(event) { post(:platform(round, event)) },
     () => hear_until_call_ends(edit session, round),
   )
 }
 
 fn hear_until_call_ends(edit session: Session, round: Round) -> Progress {
-  calling = session.calling
+  call = session.awaited_call()
   while next_news() is some(news) {
     match news {
       :coach(lifter, answer) => {
         session.hear_coach(lifter, answer, Clock.monotonic())
-        if session.calling.lifter != calling.lifter { return :round_over }
+        if session.awaited_call() != call { return :round_over }
       }
       :platform(its_round, event) => if its_round == round {
         session.hear_platform(event, Clock.monotonic())
-        is_bar_retried = event is :failed and calling.awaited is :bar and session.ending is none
+        is_bar_retried = event is :failed and call is :bar(_) and session.ending is none
         return if is_bar_retried { :same_round } else { :round_over }
       }
     }
@@ -118,14 +118,19 @@ fn read_coach(lifter: StartNumber) {
 }
 
 // Returns none if the call is canceled.
-fn call_platform(calling: Calling) -> PlatformEvent? {
-  match calling.awaited {
-    :bar => match Outside.bar(calling.lifter) {
+fn call_platform(call: PlatformCall) -> PlatformEvent? {
+  match call {
+    :load(lifter, kg) => match Outside.load(lifter, kg) {
+      :ok(:ready) => :loaded
+      :ok(:failed) | :malformed | :timed_out => :failed
+      :canceled => none
+    }
+    :bar(lifter) => match Outside.bar(lifter) {
       :ok(:up) => :bar_up
       :ok(:failed) | :malformed | :timed_out => :failed
       :canceled => none
     }
-    :verdict => match Outside.verdict(calling.lifter) {
+    :verdict(lifter) => match Outside.verdict(lifter) {
       :ok(:good) => :good_lift
       :ok(:bad) => :bad_lift
       :ok(:failed) | :malformed | :timed_out => :failed

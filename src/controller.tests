@@ -17,6 +17,11 @@ SilentOutside is Outside {
     :canceled
   }
 
+  fn load(self, _lifter: StartNumber, _kg: Int) -> Outside.load {
+    _ = tasks.sleep(forever)
+    :canceled
+  }
+
   fn bar(self, _lifter: StartNumber) -> Outside.bar {
     _ = tasks.sleep(forever)
     :canceled
@@ -30,8 +35,8 @@ SilentOutside is Outside {
 
 with Board = FakeBoard {}, Outside = SilentOutside {}
 
-fn run_one_attempt() -> Ending {
-  run(Settings { attempts: 1 }, [Entrant { name: "ann", opening_weight: 100 }])
+fn run_one_attempt(loading: Duration? = none) -> Ending {
+  run(Settings { attempts: 1, loading }, [Entrant { name: "ann", opening_weight: 100 }])
 }
 
 test "a coach whose call breaks is lost, and isn't read again" {
@@ -49,4 +54,12 @@ test "a platform call that breaks is a failure, and never a lift or a verdict" {
   expect run_one_attempt() == :finished
   expect Board.lines[1..]
     == ["retry ann bar", "retry ann verdict", "good ann 1 100", "result ann 100"]
+}
+
+test "a load call that breaks is a failure, and is made again for the same weight" {
+  Outside.load.answer_next(each(:malformed, :timed_out))
+  Outside.load.answer_next(:ok(:ready))
+  expect run_one_attempt(loading: 1s) == :finished
+  expect Board.lines[3..5] == ["retry ann load", "loaded 100"]
+  expect Outside.load.calls.map(call => call.args.kg) == [100, 100]
 }

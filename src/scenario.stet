@@ -1,5 +1,5 @@
 // Checks a scenario file, and turns it into a Scenario.
-import ./outside { BarAnswer, CoachAnswer, Kg, VerdictAnswer }
+import ./outside { BarAnswer, CoachAnswer, Kg, LoadAnswer, VerdictAnswer }
 import ./settings { Attempts, Entrant, Settings }
 
 const max_lifters = 50
@@ -12,6 +12,7 @@ pub type Cue<T> = answer(after: Duration, T) | silence
 // One lifter's queues, in file order.
 pub data Cues {
   coach: Deque<Cue<CoachAnswer>> = Deque(),
+  load: Deque<Cue<LoadAnswer>> = Deque(),
   bar: Deque<Cue<BarAnswer>> = Deque(),
   verdict: Deque<Cue<VerdictAnswer>> = Deque(),
 }
@@ -56,6 +57,8 @@ pub fn parse(file: [u8]) -> Scenario {
   settings = parser.scenario.settings
   if parser.scenario.entrants.is_empty() { fail Malformed.no_lifters }
   if not (settings.final < settings.short <= settings.long) { fail Malformed.settings }
+  has_loads = parser.scenario.cues.any(cues => not cues.load.is_empty())
+  if has_loads and settings.loading is none { fail Malformed.settings }
   take parser.scenario
 }
 
@@ -83,6 +86,7 @@ fn Parser.set(edit self, key: Str, value: Str) {
     "long" => settings.long = read_ms(value, 1)
     "final" => settings.final = read_ms(value, 1)
     "verdict" => settings.verdict = read_ms(value, 1)
+    "loading" => settings.loading = read_ms(value, 1)
     "attempts" => settings.attempts = Attempts.of(read_number(value)) else fail BadLine {}
     else => fail BadLine {}
   }
@@ -103,6 +107,9 @@ fn Parser.add_cue(edit self, kind: Str, name: Str, after: Duration, outcome: [St
     ("coach", ["change", kg]) => cues.coach.push_back(:answer(after, :change(read_kg(kg))))
     ("coach", ["fail"]) => cues.coach.push_back(:answer(after, :failed))
     ("coach", ["silence"]) => cues.coach.push_back(:silence)
+    ("load", ["ready"]) => cues.load.push_back(:answer(after, :ready))
+    ("load", ["fail"]) => cues.load.push_back(:answer(after, :failed))
+    ("load", ["silence"]) => cues.load.push_back(:silence)
     ("bar", ["up"]) => cues.bar.push_back(:answer(after, :up))
     ("bar", ["fail"]) => cues.bar.push_back(:answer(after, :failed))
     ("bar", ["silence"]) => cues.bar.push_back(:silence)

@@ -7,6 +7,7 @@ test "every kind of line is read, into its own queue" {
     set long 600000
     set final 1
     set verdict 3
+    set loading 4
     set attempts 6
     lifter abcdefghijklmnoz 1
     coach ann 0 change 1
@@ -18,10 +19,13 @@ test "every kind of line is read, into its own queue" {
     coach ann 5 silence
     bar ann 6 silence
     verdict ann 7 fail
+    load ann 9 ready
+    load ann 10 fail
+    load ann 11 silence
     verdict abcdefghijklmnoz 8 silence
     """)
   expect scenario.settings
-    == Settings { short: 2ms, long: 10m, final: 1ms, verdict: 3ms, attempts: 6 }
+    == Settings { short: 2ms, long: 10m, final: 1ms, verdict: 3ms, loading: 4ms, attempts: 6 }
   expect scenario.entrants == [
     Entrant { name: "ann", opening_weight: 500 },
     Entrant { name: "abcdefghijklmnoz", opening_weight: 1 },
@@ -29,6 +33,7 @@ test "every kind of line is read, into its own queue" {
 
   ann = scenario.cues[0]
   expect ann.coach.map(cue => cue) == [:answer(0ms, :change(1)), :answer(2ms, :failed), :silence]
+  expect ann.load.map(cue => cue) == [:answer(9ms, :ready), :answer(10ms, :failed), :silence]
   expect ann.bar.map(cue => cue) == [:answer(10m, :up), :answer(3ms, :failed), :silence]
   expect ann.verdict.map(cue => cue)
     == [:answer(1ms, :good), :answer(4ms, :bad), :answer(7ms, :failed)]
@@ -74,6 +79,8 @@ const bad_lines: List<Text> = [
   "set short 0",
   "set long 600001",
   "set final 0",
+  "set loading 0",
+  "set loading 600001",
   "set attempts 0",
   "set attempts 7",
   "set attempts 1 1",
@@ -92,6 +99,9 @@ const bad_lines: List<Text> = [
   "coach ann 0 change 501",
   "coach ann 0 fail 100",
   "coach ann 0 change 100 1",
+  "load bob 0 ready",
+  "load ann 0 up",
+  "load ann 0 ready 100",
   "judge ann 0 fail",
 ]
 
@@ -124,4 +134,11 @@ test "final is below short, which may equal long" {
   expect parse("lifter ann 100\nset final 60000") fails :settings
   expect parse("lifter ann 100\nset long 59999") fails :settings
   expect parse("lifter ann 100\nset final 59999\nset long 60000") succeeds
+}
+
+test "a load line needs loading to be set, anywhere in the file" {
+  file = "lifter ann 100\nlifter bob 100\nload bob 0 {each("ready", "fail", "silence")}\n"
+  expect parse(file) fails :settings
+  expect parse("{file}bad") fails :line(4)
+  expect parse("{file}set loading 600000") succeeds
 }

@@ -10,19 +10,26 @@ const max_failures = 3
 
 pub type Ending = finished | platform_lost | stopped
 
-// The call to the platform that a calling is waiting for.
-pub type PlatformCall = bar | verdict
+// What a calling is waiting for.
+pub type Awaited = load | bar | verdict
+
+// The call that's made to the platform for it.
+pub type PlatformCall = load(StartNumber, kg: Int) | bar(StartNumber) | verdict(StartNumber)
 
 // How such a call ended.
-pub type PlatformEvent = bar_up | good_lift | bad_lift | failed | overdue
+pub type PlatformEvent = loaded | bar_up | good_lift | bad_lift | failed | overdue
 
 // A calling's weight is always its lifter's, so it isn't kept here.
 pub data Calling {
   lifter: StartNumber,
-  deadline: MonotonicTime,  // the attempt clock's while the bar is awaited, and then the verdict's
-  awaited: PlatformCall = :bar,
+  deadline: MonotonicTime,  // the attempt clock's while that runs, and otherwise the awaited call's
+  awaited: Awaited = :bar,
+  time_kept: Duration? = none,  // what's left on the attempt clock, while that stands
   failures: Int = 0,
 }
+
+// What carries over from one calling to the next.
+pub data Platform { loaded_weight: Int? = none }
 
 // How an attempt ended. Each case's name is the word that's printed.
 type Outcome = good | bad | timeout
@@ -31,6 +38,7 @@ pub type Session {
   settings: Settings,
   pub readonly lifters: List<Lifter>,
   pub readonly calling: Calling,  // the last one, once the session has ended
+  pub readonly platform: Platform,
   pub readonly ending: Ending? = none,
   ended_attempts: Size = 0,
 }
@@ -110,14 +118,25 @@ pub fn Session.open(settings: Settings, entrants: [Entrant], now: MonotonicTime)
   })
 
   first = next_lifter(lifters) else panic("every lifter starts with an attempt")
-  Session { settings, lifters, calling: call(first, none, settings, now) }
+  var platform = Platform {}
+  calling = call(first, none, edit platform, settings, now)
+  Session { settings, lifters, calling, platform }
 }
 
-// R3 to R5
+pub fn Session.awaited_call(self) -> PlatformCall {
+  match @calling.awaited {
+    :load => :load(@calling.lifter, @lifters[@calling.lifter].weight)
+    :bar => :bar(@calling.lifter)
+    :verdict => :verdict(@calling.lifter)
+  }
+}
+
+// R3 to R5, and R14
 pub fn Session.hear_platform(edit self, event: PlatformEvent, now: MonotonicTime) {
   require @ending is none
 
   // An answer has to be to the call that's awaited, and not to one that was canceled.
+  require event is not :loaded or @calling.awaited is :load
   require event is not :bar_up or @calling.awaited is :bar
   require event is not (:good_lift | :bad_lift) or @calling.awaited is :verdict
 
@@ -174,6 +193,7 @@ pub fn Session.hear_platform(edit self, event: PlatformEvent, now: MonotonicTime
   }
 
   match event {
+    :loaded => @finish_loading(now)
     :bar_up => @calling.await_verdict(@settings, now)
     :good_lift => @end_attempt(:good, now)
     :bad_lift => @end_attempt(:bad, now)
@@ -271,7 +291,7 @@ fn Session.request_change(edit self, asker: StartNumber, kg: Int, now: Monotonic
     attempts_left: lifter.attempts_left,
     is_called,
     is_bar_up: @calling.awaited is :verdict,
-    remaining: @calling.deadline - now,
+    remaining: @calling.time_left(now),
     final: @settings.final,
     changes: lifter.changes,
     floor: lifter.floor,
@@ -287,9 +307,18 @@ fn Session.request_change(edit self, asker: StartNumber, kg: Int, now: Monotonic
     next = next_lifter(@lifters) else panic("the called lifter has an attempt left")
     if next.start_number != asker {
       Board.show("displaced {@lifters[asker].name}")
-      @calling = call(next, asker, @settings, now)
+      @calling = call(next, asker, edit @platform, @settings, now)
+    } else {
+      @calling.load_bar(next, @calling.time_left(now), edit @platform, @settings, now)
     }
   }
+}
+
+fn Session.finish_loading(edit self, now: MonotonicTime) {
+  lifter = @lifters[@calling.lifter]
+  Board.show("loaded {lifter.weight}")
+  @platform.loaded_weight = lifter.weight
+  @calling.run_clock(lifter.name, now)
 }
 
 fn Session.end_attempt(edit self, outcome: Outcome, now: MonotonicTime) {
@@ -301,7 +330,7 @@ fn Session.end_attempt(edit self, outcome: Outcome, now: MonotonicTime) {
   lifter.end_attempt(outcome is :good, @ended_attempts)
 
   match next_lifter(@lifters) {
-    some(next) => @calling = call(next, @calling.lifter, @settings, now)
+    some(next) => @calling = call(next, @calling.lifter, edit @platform, @settings, now)
     none => @ending = :finished
   }
 }
@@ -315,15 +344,68 @@ fn Session.retry_or_give_up(edit self, now: MonotonicTime) {
   }
 
   Board.show("retry {@lifters[@calling.lifter].name} {@calling.awaited.name}")
+  if @calling.awaited is :load { @calling.await_load(@settings, now) }
   if @calling.awaited is :verdict { @calling.await_verdict(@settings, now) }
 }
 
-// Announces the lifter, and starts their clock.
-fn call(lifter: Lifter, previous: StartNumber?, settings: Settings, now: MonotonicTime) -> Calling {
+// Announces the lifter, and gives them their whole clock, which runs at once unless it has to
+// stand.
+fn call(
+  lifter: Lifter,
+  previous: StartNumber?,
+  edit platform: Platform,
+  settings: Settings,
+  now: MonotonicTime,
+) -> Calling {
   clock = if follows_self(previous, lifter.start_number) { "long" } else { "short" }
   Board.show("call {lifter.name} {lifter.attempt} {lifter.weight} {clock}")
   length = clock_length(previous, lifter.start_number, settings.short, settings.long)
-  Calling { lifter: lifter.start_number, deadline: now + length }
+  var calling = Calling { lifter: lifter.start_number, deadline: now + length }
+  calling.load_bar(lifter, length, edit platform, settings, now)
+  calling
+}
+
+// R14: has the bar loaded, unless it already holds the lifter's weight or loading is off.
+fn Calling.load_bar(
+  edit self,
+  lifter: Lifter,
+  time_left: Duration,
+  edit platform: Platform,
+  settings: Settings,
+  now: MonotonicTime,
+) {
+  if settings.loading is none or platform.loaded_weight == lifter.weight { return }
+
+  Board.show("loading {lifter.weight}")
+  platform.loaded_weight = none
+  @stand_clock(lifter.name, time_left)
+  @await_load(settings, now)
+}
+
+// What's left on the attempt clock. It means nothing once the bar is up.
+fn Calling.time_left(self, now: MonotonicTime) -> Duration { @time_kept else (@deadline - now) }
+
+// R16. A clock that's already standing is left as it is.
+fn Calling.stand_clock(edit self, name: Str, time_left: Duration) {
+  if @time_kept is not none { return }
+
+  Board.show("clock {name} stands {whole_seconds(time_left)}")
+  @time_kept = time_left
+}
+
+// R16
+fn Calling.run_clock(edit self, name: Str, now: MonotonicTime) {
+  time_left = @time_kept.take() else panic("only a standing clock is told to go on")
+  Board.show("clock {name} runs {whole_seconds(time_left)}")
+  @awaited = :bar
+  @deadline = now + time_left
+}
+
+fn whole_seconds(time: Duration) -> Int { time.round_up(1s).seconds() }
+
+fn Calling.await_load(edit self, settings: Settings, now: MonotonicTime) {
+  @awaited = :load
+  @deadline = now + (settings.loading else panic("a load is only awaited if loading is on"))
 }
 
 fn Calling.await_verdict(edit self, settings: Settings, now: MonotonicTime) {

@@ -8,6 +8,7 @@ pub data Settings {
   long: Duration = 120s,
   final: Duration = 30s,
   verdict: Duration = 30s,
+  loading: Duration? = none,  // Without it, the bar always counts as loaded.
   attempts: Attempts = 3,
 }
 
