@@ -6,7 +6,7 @@
 import queue
 import tasks
 import ./lifters { StartNumber }
-import ./outside { CoachAnswer, Outside }
+import ./outside { CoachAnswer, JuryAnswer, Outside }
 import ./session { Ending, PlatformCall, PlatformEvent, Session }
 import ./settings { Entrant, Settings }
 
@@ -17,7 +17,11 @@ const max_idle_time = 100ms
 // in the inbox when something earlier ends it.
 type Round = Int
 
-type News = coach(StartNumber, CoachAnswer) | platform(Round, PlatformEvent)
+type News =
+  | coach(StartNumber, CoachAnswer)
+  | jury(JuryAnswer)
+  | halt_limit(MonotonicTime)
+  | platform(Round, PlatformEvent)
 
 // What the session hasn't heard yet, in the order that it came.
 shared port Inbox = queue.Queue<News> { handle }
@@ -34,6 +38,14 @@ fn next_news() -> News? {
   if queue.try_pop(inbox) is :ok(news) { news } else { none }
 }
 
+// The limit of each halt as it begins. A halt can outlast rounds and calls, so its limit is watched
+// by a task that lasts as long as the session.
+shared port HaltLimits = queue.Queue<MonotonicTime> { handle }
+
+fn halt_limits(take request: queue.Request<MonotonicTime>) -> queue.Response<MonotonicTime> {
+  HaltLimits.handle(request)
+}
+
 // Runs a session to its end, and shows the results. A cancel stops the session.
 pub fn run(settings: Settings, entrants: [Entrant]) -> Ending {
   require not entrants.is_empty()
@@ -45,16 +57,23 @@ pub fn run(settings: Settings, entrants: [Entrant]) -> Ending {
   // There's no limit on the inbox, so that one coach's answers never keep other news waiting for
   // room. It's emptied each time that the coaches have had a turn.
   with Inbox = queue.Queue<News>.new(Size.largest()) {
-    with_background(
-      () => {
-        _ = tasks.all(keep_waits_exact, () => tasks.each_index(entrants.size, read_coach))
-      },
-      () => follow_rounds(edit session),
-    )
+    with HaltLimits = queue.Queue<MonotonicTime>.new(Size.largest()) {
+      with_background(() => listen(entrants.size), () => follow_rounds(edit session))
+    }
   }
 
   session.show_results()
   session.ending else panic("the rounds only stop once the session has ended")
+}
+
+// Runs the tasks that last for the whole session.
+fn listen(coaches: Size) {
+  _ = tasks.all(
+    keep_waits_exact,
+    () => tasks.each_index(coaches, read_coach),
+    read_jury,
+    watch_halt_limits,
+  )
 }
 
 fn follow_rounds(edit session: Session) {
@@ -66,7 +85,7 @@ fn follow_rounds(edit session: Session) {
     // The deadline is a task and not a time limit on the call. It has to keep its place among the
     // news while a bar call is retried, and a call isn't made at all once its limit has passed.
     with_background(
-      () => watch_deadline(deadline, round),
+      () => post_at(deadline, :platform(round, :overdue)),
       () => while follow_platform_call(edit session, round) is :same_round {},
     )
   }
@@ -87,9 +106,10 @@ fn hear_until_call_ends(edit session: Session, round: Round) -> Progress {
   call = session.awaited_call()
   while next_news() is some(news) {
     match news {
-      :coach(lifter, answer) => {
-        session.hear_coach(lifter, answer, Clock.monotonic())
-        if session.awaited_call() != call { return :round_over }
+      :coach(lifter, answer) => session.hear_coach(lifter, answer, Clock.monotonic())
+      :jury(answer) => pass_on_jury(edit session, answer)
+      :halt_limit(limit) => if session.platform.halt_limit == limit {
+        session.hear_jury(:resume, Clock.monotonic())
       }
       :platform(its_round, event) => if its_round == round {
         session.hear_platform(event, Clock.monotonic())
@@ -97,10 +117,23 @@ fn hear_until_call_ends(edit session: Session, round: Round) -> Progress {
         return if is_bar_retried { :same_round } else { :round_over }
       }
     }
+
+    if session.awaited_call() != call { return :round_over }
   }
 
   session.stop()
   :round_over
+}
+
+// Tells the session of the jury's answer, and if that begins a halt, has its limit watched.
+fn pass_on_jury(edit session: Session, answer: JuryAnswer) {
+  was_halted = session.platform.halt_limit is not none
+  session.hear_jury(answer, Clock.monotonic())
+  if not was_halted and session.platform.halt_limit is some(limit) {
+    if not queue.try_put(halt_limits, limit) {
+      panic("the queue has no limit, and is never closed")
+    }
+  }
 }
 
 // R7
@@ -117,9 +150,23 @@ fn read_coach(lifter: StartNumber) {
   }
 }
 
-// Returns none if the call is canceled.
-fn call_platform(call: PlatformCall) -> PlatformEvent? {
-  match call {
+// R15
+fn read_jury() {
+  loop {
+    answer: JuryAnswer = match Outside.jury() {
+      :ok(answer) => answer
+      :malformed | :timed_out => :failed
+      :canceled => return
+    }
+
+    post(:jury(answer))
+    if answer is :failed { return }
+  }
+}
+
+// Returns none if the call is canceled, or there's none to make.
+fn call_platform(call: PlatformCall?) -> PlatformEvent? {
+  match try call {
     :load(lifter, kg) => match Outside.load(lifter, kg) {
       :ok(:ready) => :loaded
       :ok(:failed) | :malformed | :timed_out => :failed
@@ -139,8 +186,18 @@ fn call_platform(call: PlatformCall) -> PlatformEvent? {
   }
 }
 
-fn watch_deadline(deadline: MonotonicTime, round: Round) {
-  if Timer.sleep(deadline - Clock.monotonic()) is :woke { post(:platform(round, :overdue)) }
+// Watches each limit until a later halt begins, so that the halt in force always has its own timer.
+fn watch_halt_limits() {
+  while queue.pop(halt_limits) is :ok(limit) {
+    tasks.cancel_when(
+      () => post_at(limit, :halt_limit(limit)),
+      () => { _ = queue.wait_for_item(halt_limits) },
+    )
+  }
+}
+
+fn post_at(time: MonotonicTime, news: News) {
+  if Timer.sleep(time - Clock.monotonic()) is :woke { post(news) }
 }
 
 // Linux may wake a process late by a thousandth of the time that it was idle, which is 60 ms for

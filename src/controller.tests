@@ -17,6 +17,11 @@ SilentOutside is Outside {
     :canceled
   }
 
+  fn jury(self) -> Outside.jury {
+    _ = tasks.sleep(forever)
+    :canceled
+  }
+
   fn load(self, _lifter: StartNumber, _kg: Int) -> Outside.load {
     _ = tasks.sleep(forever)
     :canceled
@@ -62,4 +67,11 @@ test "a load call that breaks is a failure, and is made again for the same weigh
   expect run_one_attempt(loading: 1s) == :finished
   expect Board.lines[3..5] == ["retry ann load", "loaded 100"]
   expect Outside.load.calls.map(call => call.args.kg) == [100, 100]
+}
+
+test "a jury whose call breaks is lost, and isn't read again" {
+  Outside.jury.answer_next(each(:malformed, :timed_out))
+  expect run_one_attempt() == :finished
+  expect Board.lines[1..] == ["lost jury", "timeout ann 1 100", "result ann -"]
+  expect Outside.jury.calls.size == 1
 }

@@ -58,8 +58,8 @@ fn stop_before_start(entrants: [Entrant]) -> u8 {
 }
 
 fn play(take parsed: Scenario, signals: sockets.SignalQueue) -> Ending {
-  Scenario { settings, entrants, cues } = take parsed
-  with Script = Remaining { cues }, Outside = Player {} {
+  Scenario { settings, entrants, cues, jury } = take parsed
+  with Script = Remaining { cues, jury }, Outside = Player {} {
     with Backlog = board.new_backlog(), Board = QueuedBoard {} {
       // A signal cancels only the session, so that its last lines are still written.
       (ending, _) = tasks.all(() => {

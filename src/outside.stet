@@ -1,9 +1,10 @@
-// What the controller can ask of the coaches, the loaders and the platform.
+// What the controller can ask of the coaches, the jury, the loaders and the platform.
 import ./lifters { StartNumber }
 
 pub type Kg = Int where 1 <= it <= 500
 
 pub type CoachAnswer = change(Kg) | failed
+pub type JuryAnswer = halt | resume | failed
 pub type LoadAnswer = ready | failed
 pub type BarAnswer = up | failed
 pub type VerdictAnswer = good | bad | failed
@@ -11,6 +12,7 @@ pub type VerdictAnswer = good | bad | failed
 // Each call blocks until it has an answer or is canceled. Deadlines are up to the caller.
 pub port Outside {
   coach(lifter: StartNumber) within forever -> CoachAnswer
+  jury() within forever -> JuryAnswer
   load(lifter: StartNumber, kg: Int) within forever -> LoadAnswer
   bar(lifter: StartNumber) within forever -> BarAnswer
   verdict(lifter: StartNumber) within forever -> VerdictAnswer

@@ -1,16 +1,18 @@
 // Plays the outside from a scenario's cues. Real devices would replace this module.
 import ./lifters { StartNumber }
-import ./outside { BarAnswer, CoachAnswer, LoadAnswer, Outside, VerdictAnswer }
+import ./outside { BarAnswer, CoachAnswer, JuryAnswer, LoadAnswer, Outside, VerdictAnswer }
 import ./scenario { Cue, Cues }
 
 // A shared value's methods can't wait, so the cues are kept here and a Player does the waiting.
-pub shared port Script = Remaining { next_coach, next_load, next_bar, next_verdict }
+pub shared port Script = Remaining { next_coach, next_jury, next_load, next_bar, next_verdict }
 
-pub data Remaining { cues: List<Cues> }
+pub data Remaining { cues: List<Cues>, jury: Deque<Cue<JuryAnswer>> }
 
 fn Remaining.next_coach(edit self, lifter: StartNumber) -> Cue<CoachAnswer> {
   @cues[lifter].coach.pop_front() else :silence
 }
+
+fn Remaining.next_jury(edit self) -> Cue<JuryAnswer> { @jury.pop_front() else :silence }
 
 fn Remaining.next_load(edit self, lifter: StartNumber) -> Cue<LoadAnswer> {
   @cues[lifter].load.pop_front() else :silence
@@ -29,6 +31,10 @@ pub data Player {}
 pub Player is Outside {
   fn coach(self, lifter: StartNumber) -> Outside.coach {
     if play(Script.next_coach(lifter)) is some(answer) { :ok(answer) } else { :canceled }
+  }
+
+  fn jury(self) -> Outside.jury {
+    if play(Script.next_jury()) is some(answer) { :ok(answer) } else { :canceled }
   }
 
   fn load(self, lifter: StartNumber, _kg: Int) -> Outside.load {

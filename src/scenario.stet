@@ -1,5 +1,5 @@
 // Checks a scenario file, and turns it into a Scenario.
-import ./outside { BarAnswer, CoachAnswer, Kg, LoadAnswer, VerdictAnswer }
+import ./outside { BarAnswer, CoachAnswer, JuryAnswer, Kg, LoadAnswer, VerdictAnswer }
 import ./settings { Attempts, Entrant, Settings }
 
 const max_lifters = 50
@@ -22,6 +22,7 @@ pub data Scenario {
   settings: Settings = Settings {},
   entrants: List<Entrant> = [],
   cues: List<Cues> = [],
+  jury: Deque<Cue<JuryAnswer>> = Deque(),
 }
 
 pub type Malformed = line(Int) | no_lifters | settings
@@ -73,6 +74,7 @@ fn Parser.read_line(edit self, line: [u8]) {
   match fields {
     ["set", key, value] => @set(key, value)
     ["lifter", name, kg] => @declare(name, read_kg(kg))
+    ["jury", ms, outcome] => @scenario.jury.push_back(read_jury_cue(read_ms(ms, 0), outcome))
     [kind, name, ms, _, ..] => @add_cue(kind, name, read_ms(ms, 0), fields[3..])
     else => fail BadLine {}
   }
@@ -87,6 +89,7 @@ fn Parser.set(edit self, key: Str, value: Str) {
     "final" => settings.final = read_ms(value, 1)
     "verdict" => settings.verdict = read_ms(value, 1)
     "loading" => settings.loading = read_ms(value, 1)
+    "halt" => settings.halt = read_ms(value, 1)
     "attempts" => settings.attempts = Attempts.of(read_number(value)) else fail BadLine {}
     else => fail BadLine {}
   }
@@ -117,6 +120,16 @@ fn Parser.add_cue(edit self, kind: Str, name: Str, after: Duration, outcome: [St
     ("verdict", ["bad"]) => cues.verdict.push_back(:answer(after, :bad))
     ("verdict", ["fail"]) => cues.verdict.push_back(:answer(after, :failed))
     ("verdict", ["silence"]) => cues.verdict.push_back(:silence)
+    else => fail BadLine {}
+  }
+}
+
+fn read_jury_cue(after: Duration, outcome: Str) -> Cue<JuryAnswer> {
+  match outcome {
+    "halt" => :answer(after, :halt)
+    "resume" => :answer(after, :resume)
+    "fail" => :answer(after, :failed)
+    "silence" => :silence
     else => fail BadLine {}
   }
 }

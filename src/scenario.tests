@@ -2,12 +2,14 @@ test "every kind of line is read, into its own queue" {
   scenario = parse("""
     # A comment, and then an empty line.
 
+    jury 12 halt
     lifter ann 500
     set short 2
     set long 600000
     set final 1
     set verdict 3
     set loading 4
+    set halt 5
     set attempts 6
     lifter abcdefghijklmnoz 1
     coach ann 0 change 1
@@ -22,14 +24,28 @@ test "every kind of line is read, into its own queue" {
     load ann 9 ready
     load ann 10 fail
     load ann 11 silence
+    jury 0 resume
+    jury 13 fail
+    jury 14 silence
     verdict abcdefghijklmnoz 8 silence
     """)
-  expect scenario.settings
-    == Settings { short: 2ms, long: 10m, final: 1ms, verdict: 3ms, loading: 4ms, attempts: 6 }
+  expect scenario.settings == Settings {
+    short: 2ms,
+    long: 10m,
+    final: 1ms,
+    verdict: 3ms,
+    loading: 4ms,
+    halt: 5ms,
+    attempts: 6,
+  }
+
   expect scenario.entrants == [
     Entrant { name: "ann", opening_weight: 500 },
     Entrant { name: "abcdefghijklmnoz", opening_weight: 1 },
   ]
+
+  expect scenario.jury.map(cue => cue)
+    == [:answer(12ms, :halt), :answer(0ms, :resume), :answer(13ms, :failed), :silence]
 
   ann = scenario.cues[0]
   expect ann.coach.map(cue => cue) == [:answer(0ms, :change(1)), :answer(2ms, :failed), :silence]
@@ -41,8 +57,15 @@ test "every kind of line is read, into its own queue" {
 }
 
 test "settings have the spec's defaults" {
-  expect parse("lifter ann 100\n").settings
-    == Settings { short: 60000ms, long: 120000ms, final: 30000ms, verdict: 30000ms, attempts: 3 }
+  expect parse("lifter ann 100\n").settings == Settings {
+    short: 60000ms,
+    long: 120000ms,
+    final: 30000ms,
+    verdict: 30000ms,
+    loading: none,
+    halt: 600000ms,
+    attempts: 3,
+  }
 }
 
 const bad_lines: List<Text> = [
@@ -81,6 +104,8 @@ const bad_lines: List<Text> = [
   "set final 0",
   "set loading 0",
   "set loading 600001",
+  "set halt 0",
+  "set halt 600001",
   "set attempts 0",
   "set attempts 7",
   "set attempts 1 1",
@@ -102,6 +127,11 @@ const bad_lines: List<Text> = [
   "load bob 0 ready",
   "load ann 0 up",
   "load ann 0 ready 100",
+  "jury halt",
+  "jury ann 0 halt",
+  "jury 0 ready",
+  "jury 0 halt 1",
+  "jury 600001 silence",
   "judge ann 0 fail",
 ]
 

@@ -3,7 +3,7 @@
 import ./board { Board }
 import ./changes
 import ./lifters { Lifter, StartNumber, clock_length, follows_self, goes_before, next_lifter }
-import ./outside { CoachAnswer }
+import ./outside { CoachAnswer, JuryAnswer }
 import ./settings { Entrant, Settings }
 
 const max_failures = 3
@@ -11,7 +11,11 @@ const max_failures = 3
 pub type Ending = finished | platform_lost | stopped
 
 // What a calling is waiting for.
-pub type Awaited = load | bar | verdict
+pub type Awaited =
+  | load
+  | resume  // The bar is loaded, but a halt is in force.
+  | bar
+  | verdict
 
 // The call that's made to the platform for it.
 pub type PlatformCall = load(StartNumber, kg: Int) | bar(StartNumber) | verdict(StartNumber)
@@ -29,7 +33,10 @@ pub data Calling {
 }
 
 // What carries over from one calling to the next.
-pub data Platform { loaded_weight: Int? = none }
+pub data Platform {
+  loaded_weight: Int? = none,
+  halt_limit: MonotonicTime? = none,  // when the halt that's in force will end by itself
+}
 
 // How an attempt ended. Each case's name is the word that's printed.
 type Outcome = good | bad | timeout
@@ -71,6 +78,8 @@ pub type Session {
     @lifters[@calling.lifter].weight >= old @lifters[@calling.lifter].weight
   }
   claim every method { @settings == old @settings }
+
+fn Platform.is_halted(self) -> Bool { @halt_limit is not none }
 
 // R1: this lifter has an attempt left, and nobody else who has one goes before them.
 spec fn is_first(lifters: [Lifter], who: StartNumber) -> Bool {
@@ -123,11 +132,12 @@ pub fn Session.open(settings: Settings, entrants: [Entrant], now: MonotonicTime)
   Session { settings, lifters, calling, platform }
 }
 
-pub fn Session.awaited_call(self) -> PlatformCall {
+pub fn Session.awaited_call(self) -> PlatformCall? {
   match @calling.awaited {
     :load => :load(@calling.lifter, @lifters[@calling.lifter].weight)
     :bar => :bar(@calling.lifter)
     :verdict => :verdict(@calling.lifter)
+    :resume => none
   }
 }
 
@@ -136,6 +146,7 @@ pub fn Session.hear_platform(edit self, event: PlatformEvent, now: MonotonicTime
   require @ending is none
 
   // An answer has to be to the call that's awaited, and not to one that was canceled.
+  require @calling.awaited is not :resume
   require event is not :loaded or @calling.awaited is :load
   require event is not :bar_up or @calling.awaited is :bar
   require event is not (:good_lift | :bad_lift) or @calling.awaited is :verdict
@@ -258,6 +269,17 @@ pub fn Session.hear_coach(edit self, lifter: StartNumber, answer: CoachAnswer, n
   }
 }
 
+// R15. A halt that reaches its limit ends as if the jury had resumed.
+pub fn Session.hear_jury(edit self, answer: JuryAnswer, now: MonotonicTime) {
+  require @ending is none
+
+  match answer {
+    :halt => if not @platform.is_halted() { @halt(now) }
+    :resume => if @platform.is_halted() { @resume(now) }
+    :failed => Board.show("lost jury")
+  }
+}
+
 // R12
 pub fn Session.stop(edit self) {
   require @ending is none
@@ -318,7 +340,22 @@ fn Session.finish_loading(edit self, now: MonotonicTime) {
   lifter = @lifters[@calling.lifter]
   Board.show("loaded {lifter.weight}")
   @platform.loaded_weight = lifter.weight
-  @calling.run_clock(lifter.name, now)
+  if @platform.is_halted() { @calling.await_resume() } else { @calling.run_clock(lifter.name, now) }
+}
+
+fn Session.halt(edit self, now: MonotonicTime) {
+  Board.show("halted")
+  @platform.halt_limit = now + @settings.halt
+  if @calling.awaited is not :bar { return }
+
+  @calling.stand_clock(@lifters[@calling.lifter].name, @calling.time_left(now))
+  @calling.await_resume()
+}
+
+fn Session.resume(edit self, now: MonotonicTime) {
+  Board.show("resumed")
+  @platform.halt_limit = none
+  if @calling.awaited is :resume { @calling.run_clock(@lifters[@calling.lifter].name, now) }
 }
 
 fn Session.end_attempt(edit self, outcome: Outcome, now: MonotonicTime) {
@@ -362,6 +399,11 @@ fn call(
   length = clock_length(previous, lifter.start_number, settings.short, settings.long)
   var calling = Calling { lifter: lifter.start_number, deadline: now + length }
   calling.load_bar(lifter, length, edit platform, settings, now)
+  if platform.is_halted() and calling.awaited is :bar {
+    calling.stand_clock(lifter.name, length)
+    calling.await_resume()
+  }
+
   calling
 }
 
@@ -406,6 +448,12 @@ fn whole_seconds(time: Duration) -> Int { time.round_up(1s).seconds() }
 fn Calling.await_load(edit self, settings: Settings, now: MonotonicTime) {
   @awaited = :load
   @deadline = now + (settings.loading else panic("a load is only awaited if loading is on"))
+}
+
+// There's no deadline here, since the halt has its own limit.
+fn Calling.await_resume(edit self) {
+  @awaited = :resume
+  @deadline = MonotonicTime.distant_future()
 }
 
 fn Calling.await_verdict(edit self, settings: Settings, now: MonotonicTime) {

@@ -9,6 +9,7 @@ pub data Settings {
   final: Duration = 30s,
   verdict: Duration = 30s,
   loading: Duration? = none,  // Without it, the bar always counts as loaded.
+  halt: Duration = 10m,
   attempts: Attempts = 3,
 }
 
