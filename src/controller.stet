@@ -112,13 +112,18 @@ fn hear_until_call_ends(edit session: Session, round: Round) -> Progress {
         session.hear_jury(:resume, Clock.monotonic())
       }
       :platform(its_round, event) => if its_round == round {
+        // Only the deadline still counts if the round's call has been canceled.
+        if call is none and event is not :overdue { continue }
+
         session.hear_platform(event, Clock.monotonic())
         is_bar_retried = event is :failed and call is :bar(_) and session.ending is none
         return if is_bar_retried { :same_round } else { :round_over }
       }
     }
 
-    if session.awaited_call() != call { return :round_over }
+    if session.awaited_call() != call {
+      return if session.calling.awaited is :timeout { :same_round } else { :round_over }
+    }
   }
 
   session.stop()

@@ -754,6 +754,91 @@ test "after a hold-up, a displaced lifter's bar isn't taken for the next one's" 
   )
 }
 
+test "after a hold-up, a bar that went up during a halt isn't taken" with scenarios {
+  expect_after_hold_up(
+    [
+      "set short 5000", "lifter ann 100", "jury 500 halt", "jury 300 resume", "bar ann 1000 up",
+      "verdict ann 0 good",
+    ],
+    [
+      "call ann 1 100 short",
+      "halted",
+      "clock ann stands 3",
+      "resumed",
+      "clock ann runs 3",
+      "timeout ann 1 100",
+      "result ann -",
+    ],
+  )
+}
+
+test "after a hold-up, a halt can't stand a clock that has run out, which keeps its place"
+    with scenarios {
+  expect_after_hold_up(
+    [
+      "set short 2000",
+      "lifter ann 100",
+      "jury 500 halt",
+      "bar ann 1000 {each("up", "fail")}",
+      "coach ann 1500 change 105",
+      "jury 1800 fail",
+      "verdict ann 0 good",
+    ],
+    ["call ann 1 100 short", "halted", "change ann 105 late", "timeout ann 1 100", "result ann -"],
+  )
+}
+
+test "after a hold-up, a halt's limit keeps its place among the answers" with scenarios {
+  expect_after_hold_up(
+    [
+      "set short 5000",
+      "set halt 1000",
+      "lifter ann 100",
+      "jury 50 halt",
+      "coach ann 500 change 105",
+      "jury 1500 fail",
+    ],
+    [
+      "call ann 1 100 short",
+      "halted",
+      "clock ann stands 5",
+      "change ann 105 ok",
+      "resumed",
+      "clock ann runs 5",
+      "lost jury",
+      "timeout ann 1 105",
+      "result ann -",
+    ],
+  )
+}
+
+test "after a hold-up, a bar that was loaded for the old weight isn't taken for the new"
+    with scenarios {
+  expect_after_hold_up(
+    [
+      "set short 5000",
+      "set loading 5000",
+      "lifter ann 100",
+      "coach ann 500 change 105",
+      "load ann 1000 ready",
+      "load ann 0 fail",
+      "load ann 0 ready",
+    ],
+    [
+      "call ann 1 100 short",
+      "loading 100",
+      "clock ann stands 5",
+      "change ann 105 ok",
+      "loading 105",
+      "retry ann load",
+      "loaded 105",
+      "clock ann runs 5",
+      "timeout ann 1 105",
+      "result ann -",
+    ],
+  )
+}
+
 test "a signal during a hold-up doesn't drop what had already come" with scenarios {
   file = """
     lifter ann 100

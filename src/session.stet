@@ -15,6 +15,7 @@ pub type Awaited =
   | load
   | resume  // The bar is loaded, but a halt is in force.
   | bar
+  | timeout  // A halt was heard after the clock had run out.
   | verdict
 
 // The call that's made to the platform for it.
@@ -137,7 +138,7 @@ pub fn Session.awaited_call(self) -> PlatformCall? {
     :load => :load(@calling.lifter, @lifters[@calling.lifter].weight)
     :bar => :bar(@calling.lifter)
     :verdict => :verdict(@calling.lifter)
-    :resume => none
+    :resume | :timeout => none
   }
 }
 
@@ -147,6 +148,7 @@ pub fn Session.hear_platform(edit self, event: PlatformEvent, now: MonotonicTime
 
   // An answer has to be to the call that's awaited, and not to one that was canceled.
   require @calling.awaited is not :resume
+  require @calling.awaited is not :timeout or event is :overdue
   require event is not :loaded or @calling.awaited is :load
   require event is not :bar_up or @calling.awaited is :bar
   require event is not (:good_lift | :bad_lift) or @calling.awaited is :verdict
@@ -208,7 +210,7 @@ pub fn Session.hear_platform(edit self, event: PlatformEvent, now: MonotonicTime
     :bar_up => @calling.await_verdict(@settings, now)
     :good_lift => @end_attempt(:good, now)
     :bad_lift => @end_attempt(:bad, now)
-    :overdue if @calling.awaited is :bar => @end_attempt(:timeout, now)
+    :overdue if @calling.awaited is :bar | :timeout => @end_attempt(:timeout, now)
     :overdue | :failed => @retry_or_give_up(now)
   }
 }
@@ -348,7 +350,16 @@ fn Session.halt(edit self, now: MonotonicTime) {
   @platform.halt_limit = now + @settings.halt
   if @calling.awaited is not :bar { return }
 
-  @calling.stand_clock(@lifters[@calling.lifter].name, @calling.time_left(now))
+  // After a hold-up there may be no time left to keep. The bar still mustn't go up, but the
+  // deadline stays, so that the timeout neither waits for the halt nor overtakes what came before
+  // it (R13).
+  time_left = @calling.time_left(now)
+  if time_left <= 0s {
+    @calling.awaited = :timeout
+    return
+  }
+
+  @calling.stand_clock(@lifters[@calling.lifter].name, time_left)
   @calling.await_resume()
 }
 
