@@ -879,8 +879,13 @@ fn expect_predicted(expected: model.Prediction, stdout: Str, exit_code: Int?) {
   }
 }
 
+// Tries a story whose clock never stands, and one with loaders or a jury.
+fn each_story(seed: Int, step_ms: Int) -> model.Story {
+  each(model.random_story(seed, step_ms), model.random_story_with_stands(seed, step_ms))
+}
+
 test "a session prints what the model does" (seed: Int) with scenarios {
-  story = model.random_story(seed, 1)
+  story = each_story(seed, 1)
   with_scenario(story.file(), () => {
     actual = run_command("s.txt")
     expect_predicted(model.predict(story), actual.stdout, actual.exit_code)
@@ -889,7 +894,7 @@ test "a session prints what the model does" (seed: Int) with scenarios {
 
 test "a session that's held up, and perhaps stopped, prints what the model does" (seed: Int)
     with scenarios {
-  story = model.random_story(seed, 1)
+  story = each_story(seed, 1)
   interference = model.random_interference(seed)
   signals: List<(Int, unix.SignalKind)> = [
     (interference.suspend_at, :stop),
@@ -913,9 +918,15 @@ test "a session that's held up, and perhaps stopped, prints what the model does"
 
 // A tie cuts a comparison short, so the two above would pass unnoticed if ties became common.
 test "the model predicts most sessions to their end" {
+  has_stands = each(false, true)
   var undisturbed = 0, disturbed = 0
   for seed in 0..100 {
-    story = model.random_story(seed, 1)
+    story = if has_stands {
+      model.random_story_with_stands(seed, 1)
+    } else {
+      model.random_story(seed, 1)
+    }
+
     if model.predict(story).exit_code is not none { undisturbed += 1 }
     if model.predict(story, model.random_interference(seed)).exit_code is not none {
       disturbed += 1
@@ -964,7 +975,7 @@ fn expect_fair(story: model.Story, actual: CommandResult) {
 // With the longest step, nearly every call returns at once.
 test "in any order of simultaneous events, weights never fall and no attempt is lost" (seed: Int)
     with scenarios {
-  story = model.random_story(seed, each(100, 500, 1000))
+  story = each_story(seed, each(100, 500, 1000))
   with_scenario(story.file(), () => {
     expect_fair(story, simulate(only: [], () => run_command("s.txt")))
   })

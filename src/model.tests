@@ -6,10 +6,18 @@ pub const short = 1000
 pub const long = 1500
 pub const final = 300
 pub const verdict = 500
+pub const loading = 400
+pub const halt = 700
 
+// The jury's operations have no name.
 pub data Operation { kind: Text, name: Text, ms: Int, outcome: Text, kg: Int = 0 }
 
-pub data Story { attempts: Int, openings: List<(Text, Int)>, operations: List<Operation> }
+pub data Story {
+  attempts: Int,
+  openings: List<(Text, Int)>,
+  operations: List<Operation>,
+  has_loading: Bool = false,
+}
 
 // The weights are close, so that R1's ties, displacements and every refusal are common. Each delay
 // is a multiple of `step_ms`, so a large step makes many events fall at the same moment.
@@ -40,12 +48,52 @@ pub fn random_story(seed: Int, step_ms: Int) -> Story {
   story
 }
 
+// The same kind of story, with loaders, a jury or both.
+pub fn random_story_with_stands(seed: Int, step_ms: Int) -> Story {
+  var story = random_story(seed, step_ms), rng = random.new(seed ^ 1)
+  (has_loading, has_jury) =
+    rng.choice([(true, false), (false, true), (true, true)]) else panic("there's a choice")
+  story.has_loading = has_loading
+  if has_loading {
+    for (name, _) in copy story.openings {
+      for _ in 0..4 + rng.below(10) {
+        outcome = match rng.below(20) {
+          0 => "silence"
+          1 | 2 => "fail"
+          else => "ready"
+        }
+
+        ms = rng.below(450 / step_ms + 1) * step_ms
+        story.operations.push(Operation { kind: "load", name, ms, outcome })
+      }
+    }
+  }
+
+  if has_jury {
+    for _ in 0..1 + rng.below(25) {
+      outcome = match rng.below(30) {
+        0 => "silence"
+        1 => "fail"
+        2..=16 => "halt"
+        else => "resume"
+      }
+
+      ms = rng.below(800 / step_ms + 1) * step_ms
+      story.operations.push(Operation { kind: "jury", name: "", ms, outcome })
+    }
+  }
+
+  story
+}
+
 pub fn Story.file(self) -> Text {
   var file = "set short {short}\nset long {long}\nset final {final}\nset verdict {verdict}\n"
-  file += "set attempts {@attempts}\n"
+  file += "set attempts {@attempts}\nset halt {halt}\n"
+  if @has_loading { file += "set loading {loading}\n" }
   for (name, kg) in @openings { file += "lifter {name} {kg}\n" }
   for operation in @operations {
-    file += "{operation.kind} {operation.name} {operation.ms} {operation.outcome}"
+    file += if operation.kind == "jury" { "jury" } else { "{operation.kind} {operation.name}" }
+    file += " {operation.ms} {operation.outcome}"
     file += if operation.outcome == "change" { " {operation.kg}\n" } else { "\n" }
   }
 
@@ -96,9 +144,14 @@ data Model {
   now: Int = 0,
   called: Int = -1,
   calling_kg: Int = 0,
-  clock_ends: Int = 0,
+  is_new_calling: Bool = false,
+  is_running: Bool = false,
+  time_left: Int = 0,  // as of `now`, so it's below 0 if the clock ran out during a hold-up
+  bar_kg: Int = 0,
   is_bar_up: Bool = false,
-  verdict_ends: Int = 0,
+  call_ends: Int = silent,  // the deadline of a load or verdict call
+  halt_ends: Int = silent,
+  jury: Pending = Pending {},
   failures: Int = 0,
   platform: Pending = Pending {},
   stdout: Text = "",
@@ -109,32 +162,46 @@ pub fn predict(story: Story, interference: Interference = Interference {}) -> Pr
   var model = Model { story, people: story.openings.map(((name, kg)) => Person { name, kg }) }
   model.call_next()
   for who in 0..model.people.size { model.people[who].coach = model.make_call("coach", who) }
+  model.jury = model.next_operation("jury", "")
 
   // A suspended process only gets its signal when it goes on.
   Interference { suspend_at, resume_at, signal_at } = interference
   stop_at = if suspend_at < signal_at < resume_at { resume_at } else { signal_at }
 
   while model.exit_code is none {
-    deadline = if model.is_bar_up { model.verdict_ends } else { model.clock_ends }
-    times = model.people.map(person => person.coach.at) + [model.platform.at, deadline, stop_at]
+    model.settle_clock()
+    clock_ends = if model.is_running { model.now + model.time_left } else { silent }
+    times = model.people.map(person => person.coach.at)
+      + [model.platform.at, model.jury.at, clock_ends, model.call_ends, model.halt_ends, stop_at]
     due = times.min() else panic("there's always a deadline")
     if times.count(time => time == due) > 1 or due == suspend_at {
       return Prediction { stdout: model.stdout, exit_code: none }
     }
 
     // What falls due during a hold-up keeps its order, but is taken when the process goes on.
-    model.now = if suspend_at < due < resume_at { resume_at } else { due }
+    now = if suspend_at < due < resume_at { resume_at } else { due }
+    if model.is_running { model.time_left -= now - model.now }
+    model.now = now
     if due == stop_at {
       model.stdout += "stopped\n"
       model.exit_code = 5
     } else if model.people.find_where(person => person.coach.at == due) is some(who) {
       model.coach_returns(who)
-    } else if due == deadline {
-      if model.is_bar_up { model.call_fails() } else { model.attempt_ends("timeout") }
-    } else if model.platform.outcome == "fail" {
+    } else if due == model.jury.at {
+      model.jury_returns()
+    } else if due == model.halt_ends {
+      model.end_halt()
+    } else if due == clock_ends {
+      model.attempt_ends("timeout")
+    } else if due == model.call_ends or model.platform.outcome == "fail" {
       model.call_fails()
+    } else if model.platform.outcome == "ready" {
+      model.stdout += "loaded {model.calling_kg}\n"
+      model.bar_kg = model.calling_kg
+      model.cancel_platform()
     } else if model.platform.outcome == "up" {
       model.is_bar_up = true
+      model.is_running = false
       model.call_platform()
     } else {
       model.attempt_ends(model.platform.outcome)
@@ -149,7 +216,10 @@ pub fn predict(story: Story, interference: Interference = Interference {}) -> Pr
 }
 
 fn Model.make_call(edit self, kind: Str, who: Int) -> Pending {
-  name = @people[who].name
+  @next_operation(kind, @people[who].name)
+}
+
+fn Model.next_operation(edit self, kind: Str, name: Str) -> Pending {
   at = @story.operations.find_where(each => each.kind == kind and each.name == name)
     else return Pending {}
   operation = @story.operations.remove(at)
@@ -157,9 +227,69 @@ fn Model.make_call(edit self, kind: Str, who: Int) -> Pending {
   Pending { at: @now + operation.ms, outcome: operation.outcome, kg: operation.kg }
 }
 
+fn Model.is_loaded(self) -> Bool { not @story.has_loading or @bar_kg == @calling_kg }
+
+fn Model.platform_kind(self) -> Text {
+  if @is_bar_up { "verdict" } else if @is_loaded() { "bar" } else { "load" }
+}
+
 fn Model.call_platform(edit self) {
-  @platform = @make_call(if @is_bar_up { "verdict" } else { "bar" }, @called)
-  if @is_bar_up { @verdict_ends = @now + verdict }
+  kind = @platform_kind()
+  @platform = @make_call(kind, @called)
+  @call_ends = match kind {
+    "verdict" => @now + verdict
+    "load" => @now + loading
+    else => silent
+  }
+}
+
+fn Model.cancel_platform(edit self) {
+  @platform = Pending {}
+  @call_ends = silent
+}
+
+fn Model.call_at(edit self, kg: Int) {
+  @calling_kg = kg
+  if @is_loaded() { return }
+
+  @stdout += "loading {kg}\n"
+  @bar_kg = 0
+  @call_platform()
+}
+
+// R16, after each event's other lines.
+fn Model.settle_clock(edit self) {
+  is_new = replace(edit @is_new_calling, false)
+  should_run = @is_loaded() and @halt_ends == silent
+  if @is_bar_up or (should_run == @is_running and not is_new) { return }
+
+  if not should_run and @is_loaded() { @cancel_platform() }
+  if @time_left <= 0 { return }  // It has run out, so the timeout is still to come.
+
+  @is_running = should_run
+  if should_run { @call_platform() }
+  if not (is_new and should_run) {
+    word = if should_run { "runs" } else { "stands" }
+    @stdout += "clock {@people[@called].name} {word} {(@time_left + 999) / 1000}\n"
+  }
+}
+
+fn Model.jury_returns(edit self) {
+  outcome = copy @jury.outcome
+  @jury = if outcome == "fail" { Pending {} } else { @next_operation("jury", "") }
+  if outcome == "fail" {
+    @stdout += "lost jury\n"
+  } else if outcome == "halt" and @halt_ends == silent {
+    @stdout += "halted\n"
+    @halt_ends = @now + halt
+  } else if outcome == "resume" and @halt_ends != silent {
+    @end_halt()
+  }
+}
+
+fn Model.end_halt(edit self) {
+  @stdout += "resumed\n"
+  @halt_ends = silent
 }
 
 // Stable sorts, from R1's last tie-break to its first.
@@ -183,11 +313,12 @@ fn Model.call_next(edit self) {
   (clock, ms) = if who == @called { ("long", long) } else { ("short", short) }
   @stdout += "call {person.name} {person.attempt} {person.kg} {clock}\n"
   @called = who
-  @calling_kg = person.kg
-  @clock_ends = @now + ms
+  @is_new_calling = true
+  @time_left = ms
   @is_bar_up = false
   @failures = 0
-  @call_platform()
+  @cancel_platform()
+  @call_at(person.kg)
 }
 
 fn Model.call_fails(edit self) {
@@ -196,7 +327,7 @@ fn Model.call_fails(edit self) {
     @stdout += "lost platform\n"
     @exit_code = 4
   } else {
-    @stdout += "retry {@people[@called].name} {if @is_bar_up { "verdict" } else { "bar" }}\n"
+    @stdout += "retry {@people[@called].name} {@platform_kind()}\n"
     @call_platform()
   }
 }
@@ -227,7 +358,7 @@ fn Model.coach_returns(edit self, who: Int) {
   kg = person.coach.kg
   refusals = [
     ("done", person.attempt > @story.attempts),
-    ("late", who == @called and (@is_bar_up or @clock_ends - @now <= final)),
+    ("late", who == @called and (@is_bar_up or @time_left <= final)),
     ("spent", person.changes == 2),
     ("low", kg < person.floor or kg < @calling_kg),
     ("same", kg == person.kg),
@@ -242,7 +373,7 @@ fn Model.coach_returns(edit self, who: Int) {
   if who != @called { return }
 
   if @first() == who {
-    @calling_kg = kg
+    @call_at(kg)
   } else {
     @stdout += "displaced {person.name}\n"
     @call_next()
