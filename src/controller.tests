@@ -1,11 +1,18 @@
-// Answers that a scenario can't give, though a real device could.
+// Answers that a scenario can't give, though a real device could, and what the output can't show.
+import sim
 import tasks
 import ./board { Board }
+import ./model
+import ./playback { Player, Remaining, Script }
+import ./scenario
 
-shared type FakeBoard { lines: List<Text> = [] }
+shared type FakeBoard { lines: List<Text> = [], times: List<MonotonicTime> = [] }
 
 FakeBoard is Board {
-  fn show(edit self, line: Str) { @lines.push(line) }
+  fn show(edit self, line: Str) {
+    @lines.push(line)
+    @times.push(Clock.monotonic())
+  }
 }
 
 // A call that the test hasn't set an answer for is silent.
@@ -74,4 +81,70 @@ test "a jury whose call breaks is lost, and isn't read again" {
   expect run_one_attempt() == :finished
   expect Board.lines[1..] == ["lost jury", "timeout ann 1 100", "result ann -"]
   expect Outside.jury.calls.size == 1
+}
+
+// No line says that the bar is up, so this shows one at each verdict call.
+data Witness {}
+
+Witness is Outside {
+  fn coach(self, lifter: StartNumber) -> Outside.coach { Outside.coach(lifter) }
+  fn jury(self) -> Outside.jury { Outside.jury() }
+  fn load(self, lifter: StartNumber, kg: Int) -> Outside.load { Outside.load(lifter, kg) }
+  fn bar(self, lifter: StartNumber) -> Outside.bar { Outside.bar(lifter) }
+
+  fn verdict(self, lifter: StartNumber) -> Outside.verdict {
+    Board.show("up")
+    Outside.verdict(lifter)
+  }
+}
+
+// Follows a session with a stopwatch, without looking at its `clock` lines.
+fn expect_fair_clocks(settings: Settings, lines: [Text], times: [MonotonicTime]) {
+  var called = "", called_kg = "", bar_kg = "", is_up = false
+  var time_left = 0s, halted_at: MonotonicTime? = none
+  for index, line in lines {
+    now = times[index]
+    is_clear = halted_at is none and (settings.loading is none or bar_kg == called_kg)
+    if index > 0 and is_clear and not is_up { time_left -= now - times[index - 1] }
+    expect time_left >= 0s                                               // P8
+    if halted_at is some(start) { expect now - start <= settings.halt }  // P10
+
+    match line.split(' ').list() {
+      ["call", name, _, kg, clock] => {
+        called = name
+        called_kg = kg
+        is_up = false
+        time_left = if clock == "long" { settings.long } else { settings.short }
+      }
+      ["change", name, kg, "ok"] if name == called => called_kg = kg
+      ["loading", _] => bar_kg = ""
+      ["loaded", kg] => bar_kg = kg
+      ["halted"] => halted_at = now
+      ["resumed"] => halted_at = none
+      ["timeout", ..] => expect time_left == 0s  // P8
+      ["up"] => if not is_up {
+        expect is_clear  // P9
+        is_up = true
+      }
+      else => {}
+    }
+
+    // A clock that has run out doesn't wait for anything.
+    if time_left == 0s and not is_up and times.get(index + 1) is some(next) { expect next == now }
+  }
+}
+
+test "in any order of simultaneous events, a clock runs its length and a bar waits its turn" (
+  seed: Int,
+) {
+  story = model.random_story_with_stands(seed, each(1, 100, 250))
+  scenario.Scenario { settings, entrants, cues, jury } = scenario.parse(story.file())
+  sim.set_max_delay(0ms)
+  with Script = Remaining { cues, jury }, Outside = Player {} {
+    with Outside = Witness {} {
+      expect simulate(only: [], () => run(settings, entrants)) is not :stopped
+    }
+  }
+
+  expect_fair_clocks(settings, Board.lines, Board.times)
 }

@@ -532,6 +532,80 @@ test "loading and displacement go on during a halt" with scenarios {
   )
 }
 
+test "a halt's limit doesn't end a later halt" with scenarios {
+  expect_session(
+    """
+      set attempts 1
+      set halt 1000
+      lifter ann 100
+      jury 300 halt
+      jury 300 resume
+      jury 300 halt
+      coach ann 1600 fail
+      """,
+    """
+      call ann 1 100 short
+      halted
+      clock ann stands 60
+      resumed
+      clock ann runs 60
+      halted
+      clock ann stands 60
+      lost coach ann
+      resumed
+      clock ann runs 60
+      timeout ann 1 100
+      result ann -
+      """,
+  )
+}
+
+test "a silent loader loses the platform, even during a halt" with scenarios {
+  expect_session(
+    """
+      set loading 1000
+      lifter ann 100
+      jury 300 halt
+      """,
+    """
+      call ann 1 100 short
+      loading 100
+      clock ann stands 60
+      halted
+      retry ann load
+      retry ann load
+      lost platform
+      result ann -
+      """,
+    exit_code: 4,
+    stderr: "platform lost\n",
+  )
+}
+
+test "a new weight at the moment of the call still cancels the load call" with scenarios {
+  expect_session(
+    """
+      set attempts 1
+      set loading 1000
+      lifter ann 100
+      coach ann 0 change 101
+      load ann 300 fail
+      load ann 600 ready
+      """,
+    """
+      call ann 1 100 short
+      loading 100
+      clock ann stands 60
+      change ann 101 ok
+      loading 101
+      loaded 101
+      clock ann runs 60
+      timeout ann 1 101
+      result ann -
+      """,
+  )
+}
+
 test "silent and failing coaches hold up neither the clock nor another coach" with scenarios {
   file = """
     set attempts 1
@@ -659,6 +733,17 @@ test "a signal stops the session, and the unended attempt isn't recorded" with s
       result bob -
 
       """
+  })
+}
+
+test "a signal stops a session whose clock stands, and no halt is resumed" with scenarios {
+  with_scenario("set loading 5000\nlifter ann 100\njury 300 halt\nload ann 2000 ready", () => {
+    process = start_command("s.txt")
+    (time, last_line) = each((1s, "halted"), (3s, "loaded 100"))
+    wait(time)
+    process.signal(:term)
+    expect process.wait_for_exit(10ms) == 5
+    expect process.stdout().lines().last_items(3) == [last_line, "stopped", "result ann -"]
   })
 }
 
