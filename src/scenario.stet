@@ -46,6 +46,8 @@ pub fn parse(file: [u8]) -> Scenario {
       and result.cues.size == result.entrants.size
       and 1ms <= result.settings.final < result.settings.short <= result.settings.long <= 10m
       and 1ms <= result.settings.verdict <= 10m
+      and 1ms <= result.settings.halt <= 10m
+      and if result.settings.loading is some(limit) { 1ms <= limit <= 10m }
   }
 
   var parser = Parser {}, line_number = 0

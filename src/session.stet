@@ -74,6 +74,23 @@ pub type Session {
 
   claim every lifter in @lifters { lifter.last_ended <= @ended_attempts }
 
+  // R14: a load is awaited for just as long as the bar lacks the called weight.
+  claim if @ending is none {
+    if @settings.loading is none {
+      @calling.awaited is not :load
+    } else if @calling.awaited is :load {
+      @platform.loaded_weight is none
+    } else {
+      @platform.loaded_weight == @lifters[@calling.lifter].weight
+    }
+  }
+
+  // R16: the clock stands for a load or a halt and nothing else, and no bar call waits during
+  // either.
+  claim (@calling.time_kept is not none) == (@calling.awaited is :load | :resume)
+  claim if @calling.awaited is :resume { @platform.halt_limit is not none }
+  claim if @calling.awaited is :bar { @platform.halt_limit is none }
+
   // The weight on the bar never falls.
   claim every method {
     @lifters[@calling.lifter].weight >= old @lifters[@calling.lifter].weight
@@ -89,19 +106,46 @@ spec fn is_first(lifters: [Lifter], who: StartNumber) -> Bool {
   }
 }
 
-// R1 and R3: the first lifter is called afresh, with all of `clock` left at `now`.
-spec fn Session.has_new_calling(self, clock: Duration, now: MonotonicTime) -> Bool {
+// The attempt clock stands or runs, with exactly `time` left at `now`.
+spec fn Calling.has_left(self, time: Duration, now: MonotonicTime) -> Bool {
+  if @time_kept is some(kept) { kept == time } else { @awaited is :bar and @deadline == now + time }
+}
+
+// P8: this is still the calling `was`, and at `now` its clock has neither gained nor lost time.
+spec fn Calling.continues(self, was: Calling, now: MonotonicTime) -> Bool {
+  @lifter == was.lifter and @failures == was.failures and match was.time_kept {
+    some(kept) => @has_left(kept, now)
+    none if @time_kept is some(kept) => kept == was.deadline - now
+    none => @deadline == was.deadline
+  }
+}
+
+// R14: a load call is made at `now`, with all of its time.
+spec fn Session.has_new_load_call(self, now: MonotonicTime) -> Bool {
+  @settings.loading is some(limit)
+    and @calling.awaited is :load
+    and @calling.deadline == now + limit
+}
+
+// R14: the called weight isn't what the bar held, so it has to be loaded.
+spec fn Session.needs_load(self, held: Int?) -> Bool {
+  @settings.loading is not none and held != @lifters[@calling.lifter].weight
+}
+
+// R1 and R3: the first lifter is called afresh, with all of `clock` left at `now`. The bar, which
+// held the weight `held`, is loaded if and only if it has to be.
+spec fn Session.has_new_calling(self, clock: Duration, held: Int?, now: MonotonicTime) -> Bool {
   is_first(@lifters, @calling.lifter)
-    and @calling.deadline == now + clock
-    and @calling.awaited is :bar
+    and @calling.has_left(clock, now)
     and @calling.failures == 0
+    and if @needs_load(held) { @has_new_load_call(now) } else { @calling.awaited is not :load }
 }
 
 // Starts a session by calling its first lifter.
 pub fn Session.open(settings: Settings, entrants: [Entrant], now: MonotonicTime) -> Session {
   require not entrants.is_empty()
 
-  claim result.has_new_calling(settings.short, now)
+  claim result.has_new_calling(settings.short, none, now) and result.platform.halt_limit is none
 
   // Everybody starts at their opening weight, with all of their attempts and no result.
   claim result.settings == settings and result.ending is none
@@ -154,8 +198,22 @@ pub fn Session.hear_platform(edit self, event: PlatformEvent, now: MonotonicTime
   require event is not (:good_lift | :bad_lift) or @calling.awaited is :verdict
 
   spec was = old @calling
-  spec is_failure = event is :failed or (event is :overdue and was.awaited is :verdict)
-  spec ends_attempt = event is :good_lift | :bad_lift or (event is :overdue and was.awaited is :bar)
+  spec is_failure = event is :failed or (event is :overdue and was.awaited is :load | :verdict)
+  spec ends_attempt =
+    event is :good_lift | :bad_lift or (event is :overdue and was.awaited is :bar | :timeout)
+
+  // P9: a bar only goes up when it holds the called weight and no halt is in force.
+  claim if event is :bar_up {
+    old @platform.halt_limit is none
+      and (@settings.loading is none
+        or old @platform.loaded_weight == old @lifters[was.lifter].weight)
+  }
+
+  // P8: no attempt is used while its clock stands.
+  claim if was.time_kept is not none { @lifters == old @lifters }
+
+  // R15: a halt carries over, whatever happens on the platform.
+  claim @platform.halt_limit == old @platform.halt_limit
 
   // Nobody's record changes but the called lifter's.
   claim @lifters.size == old @lifters.size
@@ -183,20 +241,30 @@ pub fn Session.hear_platform(edit self, event: PlatformEvent, now: MonotonicTime
   // R2: the next lifter is then called at once, on the long clock if it's the same one.
   claim if ends_attempt and @ending != :finished {
     clock = if @calling.lifter == was.lifter { @settings.long } else { @settings.short }
-    @ending is none and @has_new_calling(clock, now)
+    @ending is none and @has_new_calling(clock, old @platform.loaded_weight, now)
   }
 
-  // Neither a failure nor the bar's going up costs anybody an attempt, or the platform.
-  claim if is_failure or event is :bar_up {
+  // No failure, loaded bar or bar going up costs anybody an attempt, or the platform.
+  claim if is_failure or event is :loaded | :bar_up {
     @lifters == old @lifters and @calling.lifter == was.lifter
   }
 
   // R4 and R5: the third failure loses the platform, and nothing else does. An earlier one is
-  // retried, on the running clock for the bar, and with a new deadline for the verdict.
+  // retried, on the running clock for the bar, and with a new deadline for a load or the verdict.
   claim (@ending == :platform_lost) == (is_failure and was.failures >= 2)
   claim if is_failure and was.failures < 2 {
-    deadline = if was.awaited is :bar { was.deadline } else { now + @settings.verdict }
+    deadline = match (was.awaited, @settings.loading) {
+      (:load, some(limit)) => now + limit
+      (:verdict, _) => now + @settings.verdict
+      else => was.deadline
+    }
+
     @ending is none and @calling == Calling { ..was, deadline, failures: was.failures + 1 }
+  }
+
+  // R16: a loaded bar lets the clock go on with the time that it kept, unless a halt is in force.
+  claim if event is :loaded {
+    @ending is none and @calling.awaited is not :load and @calling.continues(was, now)
   }
 
   // R3: the bar stops the clock, and the verdict gets its own time. Earlier failures still count.
@@ -218,7 +286,8 @@ pub fn Session.hear_platform(edit self, event: PlatformEvent, now: MonotonicTime
 // R8, in terms of the session's own state.
 spec fn Session.allows(self, asker: StartNumber, kg: Int, now: MonotonicTime) -> Bool {
   lifter = @lifters.get(asker) else return false
-  is_in_time = @calling.awaited is :bar and @calling.deadline - now > @settings.final
+  remaining = @calling.time_kept else (@calling.deadline - now)
+  is_in_time = @calling.awaited is not :verdict and remaining > @settings.final
   lifter.attempts_left > 0
     and (asker != @calling.lifter or is_in_time)
     and lifter.changes < 2
@@ -231,10 +300,12 @@ spec fn Session.allows(self, asker: StartNumber, kg: Int, now: MonotonicTime) ->
 pub fn Session.hear_coach(edit self, lifter: StartNumber, answer: CoachAnswer, now: MonotonicTime) {
   require @ending is none and lifter < @lifters.size
 
-  // No coach can take the platform from another lifter, or restart their own lifter's clock.
-  claim if lifter != old @calling.lifter or @calling.lifter == old @calling.lifter {
-    @calling == old @calling
-  }
+  // No coach can take the platform from another lifter or stop their clock, change the time on
+  // their own lifter's clock, or begin or end a halt.
+  spec was = old @calling
+  claim if lifter != was.lifter { @calling == was and @platform == old @platform }
+  claim if @calling.lifter == was.lifter { @calling.continues(was, now) }
+  claim @platform.halt_limit == old @platform.halt_limit
 
   // A change that the rules allow sets that lifter's weight and is counted. Any other, or a coach's
   // failure, leaves the whole session as it was.
@@ -253,10 +324,15 @@ pub fn Session.hear_coach(edit self, lifter: StartNumber, answer: CoachAnswer, n
   }
 
   // R9: only an accepted change displaces its lifter, and it does unless they're still first.
-  claim if is_accepted and lifter == old @calling.lifter and not is_first(@lifters, lifter) {
-    @calling.lifter != lifter and @has_new_calling(@settings.short, now)
+  // R14: if they are, and loading is on, the bar is loaded afresh.
+  spec is_own_change = is_accepted and lifter == was.lifter
+  claim if is_own_change and not is_first(@lifters, lifter) {
+    @calling.lifter != lifter
+      and @has_new_calling(@settings.short, old @platform.loaded_weight, now)
+  } else if is_own_change and @settings.loading is not none {
+    @calling.lifter == lifter and @has_new_load_call(now)
   } else {
-    @calling == old @calling
+    @calling == was
   }
 
   // No change costs anybody an attempt or a result, even if it displaces them.
@@ -274,6 +350,30 @@ pub fn Session.hear_coach(edit self, lifter: StartNumber, answer: CoachAnswer, n
 // R15. A halt that reaches its limit ends as if the jury had resumed.
 pub fn Session.hear_jury(edit self, answer: JuryAnswer, now: MonotonicTime) {
   require @ending is none
+
+  // The jury can't end the session, touch a record or the bar, or give or take any time.
+  spec was = old @calling
+  claim @ending is none and @lifters == old @lifters
+  claim @platform.loaded_weight == old @platform.loaded_weight
+  claim @calling.continues(was, now)
+
+  // A halt gets its limit as it begins, and no further halt or failure puts that off (P10).
+  spec limit = old @platform.halt_limit
+  claim @platform.halt_limit == match answer {
+    :halt if limit is none => now + @settings.halt
+    :halt | :failed => limit
+    :resume => none
+  }
+
+  // R16: a halt stands a running clock, and a resume lets it go on. Loads and verdicts aren't
+  // touched. A clock that has run out doesn't stand, so its timeout isn't put off (P8).
+  claim if answer is :halt and was.awaited is :bar {
+    @calling.awaited == if was.deadline > now { Awaited.resume } else { Awaited.timeout }
+  } else if answer is :resume and was.awaited is :resume {
+    @calling.awaited is :bar
+  } else {
+    @calling == was
+  }
 
   match answer {
     :halt => if not @platform.is_halted() { @halt(now) }
@@ -339,6 +439,8 @@ fn Session.request_change(edit self, asker: StartNumber, kg: Int, now: Monotonic
 }
 
 fn Session.finish_loading(edit self, now: MonotonicTime) {
+  require @calling.awaited is :load
+
   lifter = @lifters[@calling.lifter]
   Board.show("loaded {lifter.weight}")
   @platform.loaded_weight = lifter.weight
@@ -454,7 +556,14 @@ fn Calling.run_clock(edit self, name: Str, now: MonotonicTime) {
   @deadline = now + time_left
 }
 
-fn whole_seconds(time: Duration) -> Int { time.round_up(1s).seconds() }
+// R16: a clock's time is shown in seconds, rounded up.
+fn whole_seconds(time: Duration) -> Int {
+  claim if 0s <= time <= 10m {
+    result * 1_000_000 - 1_000_000 < time.micros() <= result * 1_000_000
+  }
+
+  time.round_up(1s).seconds()
+}
 
 fn Calling.await_load(edit self, settings: Settings, now: MonotonicTime) {
   @awaited = :load
