@@ -34,3 +34,21 @@ grep -v '^change bob 110 ' out > rest
 printf '%s\n' 'call ann 1 100 short' 'change ann 101 ok' 'good ann 1 101' 'call bob 1 110 short' \
   'change cat 105 low' 'bad bob 1 110' 'call cat 1 120 short' 'good cat 1 120' \
   'result ann 101' 'result bob -' 'result cat 120' | diff - rest
+
+# The clock stands and goes on up to half a million times. Bob's change at 1.5 s still has to be heard
+# before Ann's clock has run its 2 s, and the session still has to end.
+echo "A flood from the jury holds up neither a coach nor the clock."
+awk 'BEGIN {
+  print "set short 2000\nset final 1000\nset attempts 1\nset loading 5000"
+  print "lifter ann 100\nlifter bob 110\ncoach bob 1500 change 111"
+  print "load ann 0 ready\nload bob 0 fail\nload bob 0 fail\nload bob 0 fail"
+  for (i = 0; i < 500000; i++) print "jury 0 halt\njury 0 resume"
+}' > s.txt
+code=0
+"$PROGRAM" s.txt > out 2> err || code=$?
+[ "$code" = 4 ]
+[ "$(grep -c '^clock ann runs ' out)" -gt 5000 ]
+grep -Ev '^(halted|resumed|clock )' out > rest
+printf '%s\n' 'call ann 1 100 short' 'loading 100' 'loaded 100' 'change bob 111 ok' \
+  'timeout ann 1 100' 'call bob 1 111 short' 'loading 111' 'retry bob load' 'retry bob load' \
+  'lost platform' 'result ann -' 'result bob -' | diff - rest

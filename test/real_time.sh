@@ -59,6 +59,13 @@ start_until 'call ann 1 100 short'
 expect_end 0 'call ann 1 100 short' 'change ann 102 ok' 'displaced ann' 'call bob 1 101 short' \
   'bad bob 1 101' 'call ann 1 102 short' 'good ann 1 102' 'result ann 102' 'result bob -'
 
+echo "The clock stands for loading and for a halt, which ends by itself."
+printf '%s\n' 'set short 1000' 'set final 400' 'set attempts 1' 'set loading 5000' 'set halt 1500' \
+  'lifter ann 100' 'load ann 1200 ready' 'jury 600 halt' 'bar ann 300 up' 'verdict ann 0 good' > s.txt
+start_until 'call ann 1 100 short'
+expect_end 0 'call ann 1 100 short' 'loading 100' 'clock ann stands 1' halted 'loaded 100' resumed \
+  'clock ann runs 1' 'good ann 1 100' 'result ann 100'
+
 echo "If a line can't be written, the session ends at once and says so."
 if [ -w /dev/full ]; then
   echo 'lifter ann 100' > s.txt
@@ -93,6 +100,10 @@ hold_up 'set short 5000' 'coach ann 500 change 105' 'bar ann 1500 up' 'verdict a
 expect_end 0 'call ann 1 100 short' 'change ann 105 ok' 'good ann 1 105' 'result ann 105'
 hold_up 'set short 2000' 'coach ann 500 change 105'
 expect_end 0 'call ann 1 100 short' 'change ann 105 late' 'timeout ann 1 100' 'result ann -'
+
+echo "After a hold-up, a halt neither lets the bar go up nor stands a clock that has run out."
+hold_up 'set short 2000' 'jury 500 halt' 'bar ann 1000 up' 'coach ann 1500 change 105'
+expect_end 0 'call ann 1 100 short' halted 'change ann 105 late' 'timeout ann 1 100' 'result ann -'
 
 echo "A signal during a hold-up doesn't drop what had already come."
 start_suspended 'lifter bob 110' 'bar ann 0 up' 'coach bob 500 change 111' 'verdict ann 1500 good'
