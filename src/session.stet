@@ -85,8 +85,7 @@ pub type Session {
     }
   }
 
-  // R16: the clock stands for a load or a halt and nothing else, and no bar call waits during
-  // either.
+  // R16: the clock stands only for a load or a halt, and no bar call waits during either.
   claim (@calling.time_kept is not none) == (@calling.awaited is :load | :resume)
   claim if @calling.awaited is :resume { @platform.halt_limit is not none }
   claim if @calling.awaited is :bar { @platform.halt_limit is none }
@@ -498,8 +497,7 @@ fn Session.retry_or_give_up(edit self, now: MonotonicTime) {
   if @calling.awaited is :verdict { @calling.await_verdict(@settings, now) }
 }
 
-// Announces the lifter, and gives them their whole clock, which runs at once unless it has to
-// stand.
+// Announces the lifter, and gives them their whole clock, standing or running.
 fn call(
   lifter: Lifter,
   previous: StartNumber?,
