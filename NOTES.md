@@ -1,11 +1,7 @@
 # Notes
 
 ## Open questions about the spec
-- R8 judges a change when it's taken, and we do the same with a halt, a resume and a loaded bar. So
-  a halt that comes while the process is suspended only stands the clock once the process goes on.
-  If the clock has run out by then, it doesn't stand: `halted` is printed with no `clock` line, the
-  bar call is canceled, and the attempt times out in spite of the halt (P8). To give that time back,
-  the outside would have to say when each answer came.
+None.
 
 ## Rules that must always hold
 1. Nobody is called out of turn, and the weight on the bar never goes down (R1, P2, P5).
