@@ -1,7 +1,11 @@
 # Notes
 
 ## Open questions about the spec
-None.
+- May the bar go back down after an overturn? The ticket returns the lifter's weight to the lift's
+  KG, but by then the next calling, theirs or another's, may be at KG + 1. That clashes with rule 1
+  below (P5), which the ticket doesn't name, so the rule wins: their best and floor go back, but
+  their weight stays at KG + 1, and a change to KG is `low`. So a lifter only gets to try the weight
+  again if somebody else is still called at it. To allow more, P5 would need an exception.
 
 ## Rules that must always hold
 1. Nobody is called out of turn, and the weight on the bar never goes down (R1, P2, P5).
@@ -12,16 +16,19 @@ None.
 5. Every lifter gets all of their attempts, and then the program ends with nothing waiting (P6).
 6. No coach can hold up another coach, or stop the clock except by the called lifter's accepted
    change (P7).
-7. However the session ends, the results are printed, and count only lifts that were judged good.
+7. However the session ends, the results are printed, and count only lifts that were judged good. An
+   overturned lift never counts, and every other good lift does (P11).
 8. Events that are well apart are heard in the order that they came, even after long waits or a
    hold-up (R13).
 9. A bar only goes up when it holds the called weight and no halt is in force (P9).
 10. No silent or failing loader or jury leaves the session waiting forever (P10).
+11. An overturn neither uses nor gives back an attempt, and changes no other lifter's record (P12).
 
 ## Other rules that a user would notice
 - Only a line feed ends a scenario's line, and the last line needs none. A carriage return, a
   byte-order mark or a stray space makes a bad line.
 - `set loading` may come anywhere in the file, even after the `load` lines.
+- The session's last attempt can't be overturned, since the session ends with its verdict (R11).
 - The argument is always a path, even if it begins with a dash.
 - After a signal that comes before the first call, nobody is called. A regular file is still read and
   checked whole, so it gets its results, or exit 3 if it's malformed. A pipe or a terminal that
