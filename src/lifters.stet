@@ -16,6 +16,9 @@ pub data Lifter {
   best: Int? = none,
 }
 
+// What it takes to overturn a good lift.
+pub data GoodLift { lifter: StartNumber, attempt: Int, kg: Int, best_before: Int? }
+
 // R1, in the spec's words.
 pub spec fn goes_before(a: Lifter, b: Lifter) -> Bool {
   if a.weight != b.weight { return a.weight < b.weight }
@@ -75,4 +78,13 @@ pub fn Lifter.end_attempt(edit self, is_good: Bool, order: Size) {
   @floor = @weight
   @changes = 0
   @last_ended = order
+}
+
+// R17. `lift` is this lifter's latest attempt, so any changes that are counted came after it.
+pub fn Lifter.overturn(edit self, lift: GoodLift, calling_weight: Int) {
+  @best = lift.best_before
+  @floor = lift.kg
+
+  // The bar never goes down (P5), so a weight that it has passed can't be tried again.
+  if @changes == 0 and calling_weight <= lift.kg { @weight = lift.kg }
 }

@@ -4,7 +4,7 @@ import ./lifters { StartNumber }
 pub type Kg = Int where 1 <= it <= 500
 
 pub type CoachAnswer = change(Kg) | failed
-pub type JuryAnswer = halt | resume | failed
+pub type JuryAnswer = halt | resume | overturn | failed
 pub type LoadAnswer = ready | failed
 pub type BarAnswer = up | failed
 pub type VerdictAnswer = good | bad | failed

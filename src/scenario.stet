@@ -130,6 +130,7 @@ fn read_jury_cue(after: Duration, outcome: Str) -> Cue<JuryAnswer> {
   match outcome {
     "halt" => :answer(after, :halt)
     "resume" => :answer(after, :resume)
+    "overturn" => :answer(after, :overturn)
     "fail" => :answer(after, :failed)
     "silence" => :silence
     else => fail BadLine {}

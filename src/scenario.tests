@@ -25,6 +25,7 @@ test "every kind of line is read, into its own queue" {
     load ann 10 fail
     load ann 11 silence
     jury 0 resume
+    jury 15 overturn
     jury 13 fail
     jury 14 silence
     verdict abcdefghijklmnoz 8 silence
@@ -44,8 +45,13 @@ test "every kind of line is read, into its own queue" {
     Entrant { name: "abcdefghijklmnoz", opening_weight: 1 },
   ]
 
-  expect scenario.jury.map(cue => cue)
-    == [:answer(12ms, :halt), :answer(0ms, :resume), :answer(13ms, :failed), :silence]
+  expect scenario.jury.map(cue => cue) == [
+    :answer(12ms, :halt),
+    :answer(0ms, :resume),
+    :answer(15ms, :overturn),
+    :answer(13ms, :failed),
+    :silence,
+  ]
 
   ann = scenario.cues[0]
   expect ann.coach.map(cue => cue) == [:answer(0ms, :change(1)), :answer(2ms, :failed), :silence]
@@ -131,6 +137,8 @@ const bad_lines: List<Text> = [
   "jury ann 0 halt",
   "jury 0 ready",
   "jury 0 halt 1",
+  "jury 0 overturn ann",
+  "verdict ann 0 overturn",
   "jury 600001 silence",
   "judge ann 0 fail",
 ]

@@ -2,7 +2,9 @@
 // each event is judged whole, at the time that it's given.
 import ./board { Board }
 import ./changes
-import ./lifters { Lifter, StartNumber, clock_length, follows_self, goes_before, next_lifter }
+import ./lifters {
+  GoodLift, Lifter, StartNumber, clock_length, follows_self, goes_before, next_lifter,
+}
 import ./outside { CoachAnswer, JuryAnswer }
 import ./settings { Entrant, Settings }
 
@@ -49,6 +51,7 @@ pub type Session {
   pub readonly platform: Platform,
   pub readonly ending: Ending? = none,
   ended_attempts: Size = 0,
+  overturnable: GoodLift? = none,  // the attempt that ended last, while that stands as good
 }
   claim @calling.lifter < @lifters.size
   claim every index, lifter in @lifters { lifter.start_number == index }
@@ -346,13 +349,14 @@ pub fn Session.hear_coach(edit self, lifter: StartNumber, answer: CoachAnswer, n
   }
 }
 
-// R15. A halt that reaches its limit ends as if the jury had resumed.
+// R15 and R17. A halt that reaches its limit ends as if the jury had resumed.
 pub fn Session.hear_jury(edit self, answer: JuryAnswer, now: MonotonicTime) {
   require @ending is none
 
-  // The jury can't end the session, touch a record or the bar, or give or take any time.
+  // The jury can't end the session, touch the bar, or give or take any time. Only an overturn can
+  // touch a record.
   spec was = old @calling
-  claim @ending is none and @lifters == old @lifters
+  claim @ending is none and (answer is :overturn or @lifters == old @lifters)
   claim @platform.loaded_weight == old @platform.loaded_weight
   claim @calling.continues(was, now)
 
@@ -360,7 +364,7 @@ pub fn Session.hear_jury(edit self, answer: JuryAnswer, now: MonotonicTime) {
   spec limit = old @platform.halt_limit
   claim @platform.halt_limit == match answer {
     :halt if limit is none => now + @settings.halt
-    :halt | :failed => limit
+    :halt | :overturn | :failed => limit
     :resume => none
   }
 
@@ -377,6 +381,7 @@ pub fn Session.hear_jury(edit self, answer: JuryAnswer, now: MonotonicTime) {
   match answer {
     :halt => if not @platform.is_halted() { @halt(now) }
     :resume => if @platform.is_halted() { @resume(now) }
+    :overturn => @overturn()
     :failed => Board.show("lost jury")
   }
 }
@@ -470,11 +475,29 @@ fn Session.resume(edit self, now: MonotonicTime) {
   if @calling.awaited is :resume { @calling.run_clock(@lifters[@calling.lifter].name, now) }
 }
 
+fn Session.overturn(edit self) {
+  lift = @overturnable.take() else return
+  Board.show("overturned {@lifters[lift.lifter].name} {lift.attempt} {lift.kg}")
+  calling_weight = @lifters[@calling.lifter].weight
+  @lifters[lift.lifter].overturn(lift, calling_weight)
+}
+
 fn Session.end_attempt(edit self, outcome: Outcome, now: MonotonicTime) {
   require @ending is none
 
   edit lifter = @lifters[@calling.lifter]
   Board.show("{outcome.name} {lifter.name} {lifter.attempt} {lifter.weight}")
+  @overturnable = if outcome is :good {
+    GoodLift {
+      lifter: lifter.start_number,
+      attempt: lifter.attempt,
+      kg: lifter.weight,
+      best_before: lifter.best,
+    }
+  } else {
+    none
+  }
+
   @ended_attempts += 1
   lifter.end_attempt(outcome is :good, @ended_attempts)
 
