@@ -137,7 +137,11 @@ fn expect_fair_clocks(settings: Settings, lines: [Text], times: [MonotonicTime])
 test "in any order of simultaneous events, a clock runs its length and a bar waits its turn" (
   seed: Int,
 ) {
-  story = model.random_story_with_stands(seed, each(1, 100, 250))
+  step_ms = each(1, 100, 250)
+  story = each(
+    model.random_story_with_stands(seed, step_ms),
+    model.random_story_with_overturns(seed, step_ms),
+  )
   scenario.Scenario { settings, entrants, cues, jury } = scenario.parse(story.file())
   sim.set_max_delay(0ms)
   with Script = Remaining { cues, jury }, Outside = Player {} {

@@ -1184,6 +1184,29 @@ test "after a hold-up, a bar that was loaded for the old weight isn't taken for 
   )
 }
 
+test "after a hold-up, an overturn only reaches a lift whose verdict came before it"
+    with scenarios {
+  (ms, is_overturned) = each((500, false), (1500, true))
+  var lines: List<Str> = ["call ann 1 100 short", "good ann 1 100", "call bob 1 100 short"]
+  if is_overturned { lines.push("overturned ann 1 100") }
+  lines.extend([
+    "timeout bob 1 100",
+    if is_overturned { "result ann -" } else { "result ann 100" },
+    "result bob -",
+  ])
+  expect_after_hold_up(
+    [
+      "set short 5000",
+      "lifter ann 100",
+      "lifter bob 100",
+      "bar ann 0 up",
+      "verdict ann 1000 good",
+      "jury {ms} overturn",
+    ],
+    lines,
+  )
+}
+
 test "a signal during a hold-up doesn't drop what had already come" with scenarios {
   file = """
     lifter ann 100
@@ -1224,9 +1247,13 @@ fn expect_predicted(expected: model.Prediction, stdout: Str, exit_code: Int?) {
   }
 }
 
-// Tries a story whose clock never stands, and one with loaders or a jury.
+// Tries a story whose clock never stands, one with loaders or a jury, and one with overturns.
 fn each_story(seed: Int, step_ms: Int) -> model.Story {
-  each(model.random_story(seed, step_ms), model.random_story_with_stands(seed, step_ms))
+  each(
+    model.random_story(seed, step_ms),
+    model.random_story_with_stands(seed, step_ms),
+    model.random_story_with_overturns(seed, step_ms),
+  )
 }
 
 test "a session prints what the model does" (seed: Int) with scenarios {
@@ -1263,13 +1290,13 @@ test "a session that's held up, and perhaps stopped, prints what the model does"
 
 // A tie cuts a comparison short, so the two above would pass unnoticed if ties became common.
 test "the model predicts most sessions to their end" {
-  has_stands = each(false, true)
+  kind = each("plain", "stands", "overturns")
   var undisturbed = 0, disturbed = 0
   for seed in 0..100 {
-    story = if has_stands {
-      model.random_story_with_stands(seed, 1)
-    } else {
-      model.random_story(seed, 1)
+    story = match kind {
+      "plain" => model.random_story(seed, 1)
+      "stands" => model.random_story_with_stands(seed, 1)
+      else => model.random_story_with_overturns(seed, 1)
     }
 
     if model.predict(story).exit_code is not none { undisturbed += 1 }
@@ -1282,10 +1309,17 @@ test "the model predicts most sessions to their end" {
   expect disturbed >= 80
 }
 
+test "most stories with overturns have one that takes effect" {
+  predictions =
+    List.filled_by(100, seed => model.predict(model.random_story_with_overturns(seed, 1)))
+  expect predictions.count(prediction => prediction.stdout.contains("overturned")) > 50
+}
+
 // Checks what has to hold of a session's output, whichever way its ties were taken.
 fn expect_fair(story: model.Story, actual: CommandResult) {
   lines = actual.stdout.lines()
-  var weight = 0, retries = 0, ended = Map<Text, Int>(), best = Map<Text, Text>()
+  var weight = 0, retries = 0, ended = Map<Text, Int>()
+  var latest = "", good_lifts = List<(Text, Text)>()
   for index, line in lines {
     match line.split(' ').list() {
       ["call", _, _, kg, _] => {
@@ -1297,7 +1331,13 @@ fn expect_fair(story: model.Story, actual: CommandResult) {
       [word, name, attempt, kg] if word is "good" | "bad" | "timeout" => {
         ended.increment(name)
         expect attempt.to_int() == ended.get(name)
-        if word == "good" { best[name] = kg }
+        if word == "good" { good_lifts.push((name, kg)) }
+        latest = line
+      }
+      ["overturned", name, attempt, kg] => {
+        expect latest == "good {name} {attempt} {kg}"
+        _ = good_lifts.pop()
+        latest = line
       }
       ["displaced", name] => {
         expect lines[index - 1].starts_with("change {name} ") and lines[index - 1].ends_with(" ok")
@@ -1307,8 +1347,12 @@ fn expect_fair(story: model.Story, actual: CommandResult) {
     }
   }
 
-  results = story.openings.map(((name, _)) => "result {name} {best.get(name) else "-"}\n")
-  expect actual.stdout.ends_with(results.join(""))
+  results = story.openings.map(((name, _)) => {
+    best = good_lifts.last_where(lift => lift.0 == name)?.1 else "-"
+    "result {name} {best}\n"
+  })
+
+  expect actual.stdout.ends_with(results.join(""))  // P11
   if lines.has("lost platform") {
     expect actual.exit_code == 4 and retries == 2
   } else {

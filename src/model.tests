@@ -86,6 +86,25 @@ pub fn random_story_with_stands(seed: Int, step_ms: Int) -> Story {
   story
 }
 
+// Either kind of story, with overturns among whatever else the jury says.
+pub fn random_story_with_overturns(seed: Int, step_ms: Int) -> Story {
+  var rng = random.new(seed ^ 2)
+  var story = if rng.below(2) == 0 {
+    random_story(seed, step_ms)
+  } else {
+    random_story_with_stands(seed, step_ms)
+  }
+
+  jury_start = story.operations.count(operation => operation.kind != "jury")
+  for _ in 0..5 + rng.below(20) {
+    at = jury_start + rng.below(story.operations.size - jury_start + 1)
+    ms = rng.below(1200 / step_ms + 1) * step_ms
+    story.operations.insert(at, Operation { kind: "jury", name: "", ms, outcome: "overturn" })
+  }
+
+  story
+}
+
 pub fn Story.file(self) -> Text {
   var file = "set short {short}\nset long {long}\nset final {final}\nset verdict {verdict}\n"
   file += "set attempts {@attempts}\nset halt {halt}\n"
@@ -134,9 +153,12 @@ data Person {
   floor: Int = 1,
   changes: Int = 0,
   ended_at: Int = -1,
-  best: Int = 0,
+  good_kgs: List<Int> = [],
   coach: Pending = Pending {},
 }
+
+// An attempt that has ended.
+data Attempt { who: Int, number: Int, kg: Int, is_good: Bool, has_changed_since: Bool = false }
 
 data Model {
   story: Story,
@@ -152,6 +174,7 @@ data Model {
   call_ends: Int = silent,  // the deadline of a load or verdict call
   halt_ends: Int = silent,
   jury: Pending = Pending {},
+  latest: Attempt? = none,
   failures: Int = 0,
   platform: Pending = Pending {},
   stdout: Text = "",
@@ -209,7 +232,8 @@ pub fn predict(story: Story, interference: Interference = Interference {}) -> Pr
   }
 
   for person in model.people {
-    model.stdout += "result {person.name} {if person.best == 0 { "-" } else { "{person.best}" }}\n"
+    best = if person.good_kgs.max() is some(kg) { "{kg}" } else { "-" }
+    model.stdout += "result {person.name} {best}\n"
   }
 
   Prediction { stdout: model.stdout, exit_code: model.exit_code }
@@ -284,7 +308,22 @@ fn Model.jury_returns(edit self) {
     @halt_ends = @now + halt
   } else if outcome == "resume" and @halt_ends != silent {
     @end_halt()
+  } else if outcome == "overturn" {
+    @overturn()
   }
+}
+
+fn Model.overturn(edit self) {
+  attempt = @latest else return
+  if not attempt.is_good { return }
+
+  @latest = Attempt { ..attempt, is_good: false }
+  edit person = @people[attempt.who]
+  @stdout += "overturned {person.name} {attempt.number} {attempt.kg}\n"
+  _ = person.good_kgs.pop()
+  person.floor = attempt.kg
+  would_lower_bar = attempt.kg < @calling_kg  // P5
+  if not attempt.has_changed_since and not would_lower_bar { person.kg = attempt.kg }
 }
 
 fn Model.end_halt(edit self) {
@@ -335,8 +374,15 @@ fn Model.call_fails(edit self) {
 fn Model.attempt_ends(edit self, word: Str) {
   edit person = @people[@called]
   @stdout += "{word} {person.name} {person.attempt} {@calling_kg}\n"
+  @latest = Attempt {
+    who: @called,
+    number: person.attempt,
+    kg: @calling_kg,
+    is_good: word == "good",
+  }
+
   if word == "good" {
-    person.best = max(person.best, @calling_kg)
+    person.good_kgs.push(@calling_kg)
     person.kg += 1
   }
 
@@ -370,6 +416,7 @@ fn Model.coach_returns(edit self, who: Int) {
 
   @people[who].kg = kg
   @people[who].changes += 1
+  if edit @latest is some(attempt) and attempt.who == who { attempt.has_changed_since = true }
   if who != @called { return }
 
   if @first() == who {
