@@ -52,6 +52,7 @@ pub type Session {
   pub readonly ending: Ending? = none,
   ended_attempts: Size = 0,
   overturnable: GoodLift? = none,  // the attempt that ended last, while that stands as good
+  good_lifts: ProofOnly<List<GoodLift>> = proof_only([]),  // all that stand as good, in order
 }
   claim @calling.lifter < @lifters.size
   claim every index, lifter in @lifters { lifter.start_number == index }
@@ -70,7 +71,22 @@ pub type Session {
     every lifter in @lifters { lifter.attempts_left == 0 }
   }
 
-  // Nobody can go back to a weight that they've already lifted.
+  // P11: each lifter's best is the heaviest of their lifts that stand as good.
+  claim every index, lifter in @lifters { lifter.best == heaviest(@good_lifts, index) }
+
+  // R17: only the attempt that ended last can be overturned, and what it replaced is still known.
+  claim if @overturnable is some(lift) {
+    lift.lifter < @lifters.size
+      and @lifters[lift.lifter].last_ended == @ended_attempts
+      and @lifters[lift.lifter].floor == lift.kg + 1
+      and (lift.best_before else 0) < lift.kg
+  }
+  claim if @overturnable is some(lift) {
+    @good_lifts.last() == lift
+      and lift.best_before == heaviest(@good_lifts[..@good_lifts.size - 1], lift.lifter)
+  }
+
+  // Nobody can go back to a weight that they've already lifted, unless that lift was overturned.
   claim every lifter in @lifters {
     lifter.floor <= lifter.weight and (lifter.best else 0) < lifter.floor
   }
@@ -106,6 +122,21 @@ spec fn is_first(lifters: [Lifter], who: StartNumber) -> Bool {
   who < lifters.size and lifters[who].attempts_left > 0 and every other in lifters {
     if other.attempts_left > 0 { not goes_before(other, lifters[who]) }
   }
+}
+
+// The weight of this lifter's heaviest lift, or none if they have none.
+spec fn heaviest(lifts: [GoodLift], who: Int) -> Int? {
+  claim every lift in lifts {
+    if lift.lifter == who { result is some(kg) and lift.kg <= kg }
+  }
+
+  claim if result is some(kg) {
+    any lift in lifts { lift.lifter == who and lift.kg == kg }
+  }
+
+  last = lifts.last() else return none
+  earlier = heaviest(lifts[..lifts.size - 1], who)
+  if last.lifter == who { max(earlier else last.kg, last.kg) } else { earlier }
 }
 
 // The attempt clock stands or runs, with exactly `time` left at `now`.
@@ -151,6 +182,7 @@ pub fn Session.open(settings: Settings, entrants: [Entrant], now: MonotonicTime)
 
   // Everybody starts at their opening weight, with all of their attempts and no result.
   claim result.settings == settings and result.ending is none
+  claim result.good_lifts.is_empty() and result.overturnable is none
   claim result.lifters.size == entrants.size
   claim every index, entrant in entrants {
     result.lifters[index] == Lifter {
@@ -223,10 +255,25 @@ pub fn Session.hear_platform(edit self, event: PlatformEvent, now: MonotonicTime
     if index != was.lifter { @lifters[index] == other }
   }
 
-  // A good lift makes the called weight their best, and nothing else changes or worsens a result.
+  // A good lift makes the called weight their best, and no other event here changes a result.
   spec before = old @lifters[was.lifter]
   claim @lifters[was.lifter].best == if event is :good_lift { before.weight } else { before.best }
   claim (@lifters[was.lifter].best else 0) >= (before.best else 0)
+
+  // R17: a good lift is recorded, and can be overturned until the next attempt ends.
+  claim if event is :good_lift {
+    lift = GoodLift {
+      lifter: was.lifter,
+      attempt: before.attempt,
+      kg: before.weight,
+      best_before: before.best,
+    }
+
+    @good_lifts == old @good_lifts + [lift] and @overturnable == lift
+  } else {
+    @good_lifts == old @good_lifts
+      and @overturnable == if ends_attempt { none } else { old @overturnable }
+  }
 
   // R6: a verdict or the end of the clock uses exactly one attempt.
   claim if ends_attempt {
@@ -338,6 +385,7 @@ pub fn Session.hear_coach(edit self, lifter: StartNumber, answer: CoachAnswer, n
   }
 
   // No change costs anybody an attempt or a result, even if it displaces them.
+  claim @good_lifts == old @good_lifts and @overturnable == old @overturnable
   claim @lifters.size == old @lifters.size
   claim every index, before in old @lifters {
     @lifters[index].attempts_left == before.attempts_left and @lifters[index].best == before.best
@@ -353,12 +401,42 @@ pub fn Session.hear_coach(edit self, lifter: StartNumber, answer: CoachAnswer, n
 pub fn Session.hear_jury(edit self, answer: JuryAnswer, now: MonotonicTime) {
   require @ending is none
 
-  // The jury can't end the session, touch the bar, or give or take any time. Only an overturn can
-  // touch a record.
+  // The jury can't end the session, touch the bar, or displace anybody, or give or take any time.
   spec was = old @calling
-  claim @ending is none and (answer is :overturn or @lifters == old @lifters)
+  claim @ending is none and @lifters.size == old @lifters.size
+  claim @lifters[was.lifter].weight == old @lifters[was.lifter].weight
   claim @platform.loaded_weight == old @platform.loaded_weight
   claim @calling.continues(was, now)
+
+  // R17 and P11: an overturn strikes out the latest attempt if that stands as good, and takes back
+  // what it gave its lifter. Nothing else that the jury says touches a record.
+  claim if answer is :overturn and old @overturnable is some(lift) {
+    before = old @lifters[lift.lifter]
+    is_weight_kept = before.changes != 0 or old @lifters[was.lifter].weight > lift.kg
+    weight = if is_weight_kept { before.weight } else { lift.kg }
+    @lifters[lift.lifter] == Lifter { ..before, weight, floor: lift.kg, best: lift.best_before }
+      and @good_lifts + [lift] == old @good_lifts
+      and @overturnable is none
+  } else {
+    @lifters == old @lifters
+      and @good_lifts == old @good_lifts
+      and @overturnable == old @overturnable
+  }
+
+  // P12: nobody gains or loses an attempt, and only the lifter who went last can be affected at
+  // all.
+  claim every index, before in old @lifters {
+    after = @lifters[index]
+    after.attempt == before.attempt
+      and after.attempts_left == before.attempts_left
+      and (after == before or (old @overturnable)?.lifter == index)
+  }
+
+  // Nobody is made to lift more, or given a better result.
+  claim every index, before in old @lifters {
+    @lifters[index].weight <= before.weight
+      and (@lifters[index].best else 0) <= (before.best else 0)
+  }
 
   // A halt gets its limit as it begins, and no further halt or failure puts that off (P10).
   spec limit = old @platform.halt_limit
@@ -390,6 +468,7 @@ pub fn Session.hear_jury(edit self, answer: JuryAnswer, now: MonotonicTime) {
 pub fn Session.stop(edit self) {
   require @ending is none
   claim @lifters == old @lifters and @ending == :stopped
+  claim @good_lifts == old @good_lifts
 
   Board.show("stopped")
   @ending = :stopped
@@ -477,6 +556,7 @@ fn Session.resume(edit self, now: MonotonicTime) {
 
 fn Session.overturn(edit self) {
   lift = @overturnable.take() else return
+  @good_lifts = proof_only(@good_lifts[..@good_lifts.size - 1])
   Board.show("overturned {@lifters[lift.lifter].name} {lift.attempt} {lift.kg}")
   calling_weight = @lifters[@calling.lifter].weight
   @lifters[lift.lifter].overturn(lift, calling_weight)
@@ -498,6 +578,7 @@ fn Session.end_attempt(edit self, outcome: Outcome, now: MonotonicTime) {
     none
   }
 
+  if @overturnable is some(lift) { @good_lifts = proof_only(@good_lifts + [lift]) }
   @ended_attempts += 1
   lifter.end_attempt(outcome is :good, @ended_attempts)
 
