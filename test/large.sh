@@ -52,3 +52,17 @@ grep -Ev '^(halted|resumed|clock )' out > rest
 printf '%s\n' 'call ann 1 100 short' 'loading 100' 'loaded 100' 'change bob 111 ok' \
   'timeout ann 1 100' 'call bob 1 111 short' 'loading 111' 'retry bob load' 'retry bob load' \
   'lost platform' 'result ann -' 'result bob -' | diff - rest
+
+# The jury says overturn a million times. Only the first after Ann's lift may do anything, and Bob's
+# clock still has to run out between Cat's two changes.
+echo "A flood of overturns strikes out one lift, and leaves the clock alone."
+awk 'BEGIN {
+  print "set short 2000\nset final 100\nset attempts 1"
+  print "lifter ann 100\nlifter bob 110\nlifter cat 120\nbar ann 0 up\nverdict ann 0 good"
+  print "coach cat 1000 change 121\ncoach cat 2000 change 122"
+  for (i = 0; i < 1000000; i++) print "jury 0 overturn"
+}' > s.txt
+"$PROGRAM" s.txt > out
+printf '%s\n' 'call ann 1 100 short' 'good ann 1 100' 'call bob 1 110 short' \
+  'overturned ann 1 100' 'change cat 121 ok' 'timeout bob 1 110' 'call cat 1 121 short' \
+  'change cat 122 ok' 'timeout cat 1 122' 'result ann -' 'result bob -' 'result cat -' | diff - out
