@@ -2,9 +2,10 @@
 
 Runs one lift of a weightlifting session for its timekeeper: it calls the lifters in order, runs the
 attempt clock, and judges coaches' weight changes as they arrive. The clock stands while the bar is
-being loaded, if `set loading` turns that on, and while the jury halts the session. A scenario file
-plays the platform, the loaders, the jury and the coaches. SPEC.md has the format, the rules and the
-exit codes, and NOTES.md has what we decided where it's silent.
+being loaded, if `set loading` turns that on, and while the jury halts the session. The jury can also
+overturn a good lift, until the next attempt or the session ends. A scenario file plays the platform,
+the loaders, the jury and the coaches. SPEC.md has the format, the rules and the exit codes, and
+NOTES.md has what we decided where it's silent.
 
     stet build
     cat > tmp/session.txt <<END
@@ -49,8 +50,9 @@ return in the order that they fell due, and a provider for devices would have to
     is in force (P9).
   - With loading on, a load is awaited exactly when a calling or a change needs a weight that the
     bar doesn't hold, and each load call gets its whole time.
-  - A halt gets its limit as it begins, and nothing puts that off. The jury changes no record, and
-    no load or verdict call. Nothing that a coach or the platform says begins or ends a halt.
+  - A halt gets its limit as it begins, and nothing puts that off. The jury changes no load or
+    verdict call, and no record except by an overturn. Nothing that a coach or the platform says
+    begins or ends a halt.
   - A change takes effect exactly when R8 allows it, and sets only that lifter's weight and count. A
     refused change, or a coach's failure, leaves the session as it was.
   - A lifter is displaced exactly when their own accepted change leaves somebody else first. No
@@ -61,8 +63,13 @@ return in the order that they fell due, and a provider for devices would have to
     Before that, a failed call keeps the clock, and each verdict call gets its whole time.
   - A verdict or a timeout uses one of the called lifter's attempts, as R6 says, and changes nobody
     else's record. The session isn't finished until everybody has had exactly their attempts.
-  - A good lift makes the called weight that lifter's best. Nothing else changes anybody's best, and
-    it never falls.
+  - A good lift makes the called weight that lifter's best. Each lifter's best is always the heaviest
+    of their good lifts that weren't overturned, or none (P11).
+  - An overturn takes effect exactly when the latest attempt stands as good. It puts that lifter's
+    best back, and their floor at the lift's weight. Their weight returns too, unless a change of
+    theirs was accepted since or the current calling is heavier than the lift.
+  - An overturn neither uses nor gives back an attempt or a change, and alters nobody else's record
+    (P12). It leaves the calling, its weight, its clock and any halt as they were.
 - However a session ends, its results are shown once, with each lifter's name and best, in the order
   that the session was given them.
 - The file is only read while signals are being caught, and a session only starts if the last look
@@ -90,7 +97,7 @@ the result lines that it hands over for writing.
 - What's printed after a signal that comes before the first call, including the results.
 - On the built program, by the scripts in test/: real signals, a suspended process, a failed write,
   a scenario in a pipe, 50 lifters with 6 attempts each, a million changes with a slow reader, and
-  a million answers from the jury.
+  a million halts and resumes, or overturns, from the jury.
   slow/long_waits.sh tries long real waits, and is run by hand.
 
 ## What's checked at run time
