@@ -38,53 +38,71 @@ hold-up, answers are heard in the order that their calls return. Playback's call
 return in the order that they fell due, and a provider for devices would have to see to that itself.
 
 ## What's proved
-- The spec's P1 to P4: the functions that judge a change, pick the next lifter, choose the clock's
-  length and apply a change do what it says, for every input.
-- Whatever events a session hears, in whatever order and at whatever times:
-  - Each new calling is of R1's first lifter, and starts with exactly the short or long clock that
-    R2 gives them, standing or running. The called weight never falls.
-  - Until the bar is up, the clock stands exactly when the bar lacks the called weight or a halt is
-    in force, unless it had already run out when the halt was heard. Standing and going on neither
-    add time nor take any, and no attempt is used while it stands (P8).
-  - The session only awaits a bar, or takes one as up, when it holds the called weight and no halt
-    is in force (P9).
-  - With loading on, a load is awaited exactly when a calling or a change needs a weight that the
-    bar doesn't hold, and each load call gets its whole time.
-  - A halt gets its limit as it begins, and nothing puts that off. The jury changes no load or
-    verdict call, and no record except by an overturn. Nothing that a coach or the platform says
-    begins or ends a halt.
-  - A change takes effect exactly when R8 allows it, and sets only that lifter's weight and count. A
-    refused change, or a coach's failure, leaves the session as it was.
-  - A lifter is displaced exactly when their own accepted change leaves somebody else first. No
-    change uses an attempt or alters the time left to a lifter who stays called, and only the called
-    lifter's accepted change can stand the clock.
-  - A failed load, bar or verdict call uses no attempt, and nor does a load or verdict call that
-    runs out of time. The third such failure in a calling loses the platform, and nothing else does.
-    Before that, a failed call keeps the clock, and each verdict call gets its whole time.
-  - A verdict or a timeout uses one of the called lifter's attempts, as R6 says, and changes nobody
-    else's record. The session isn't finished until everybody has had exactly their attempts.
-  - A good lift makes the called weight that lifter's best. Each lifter's best is always the heaviest
-    of their good lifts that weren't overturned, or none (P11).
-  - An overturn takes effect exactly when the latest attempt stands as good. It puts that lifter's
-    best back, and their floor at the lift's weight. Their weight returns too, unless a change of
-    theirs was accepted since or the current calling is heavier than the lift.
-  - An overturn neither uses nor gives back an attempt or a change, and alters nobody else's record
-    (P12). It leaves the calling, its weight, its clock and any halt as they were.
-- However a session ends, its results are shown once, with each lifter's name and best, in the order
-  that the session was given them.
-- The file is only read while signals are being caught, and a session only starts if the last look
-  for one found none. Which signals are caught is only tested.
-- No scenario file makes the parser panic. One that's accepted has 1 to 50 lifters, and time
-  settings that are within their limits and in relation.
+Numbers such as R1 and P1 are SPEC.md's rules and promises. A calling is one lifter's turn, from their
+`call` line until the attempt ends or they're displaced.
 
-The session's proofs start where it's told of an event and its time, and stop at its state, or at
-the result lines that it hands over for writing.
+The rules for judging a change, picking the next lifter, choosing the clock's length and applying a
+change are proved for every input (P1 to P4).
+
+The next four lists are proved of the record that a session keeps, whatever the order and times of the
+events that it's told of. Making the calls, timing them and printing the lines are only tested.
+
+Callings and attempts:
+- Each calling is of the lifter who is first by R1, with the whole short or long clock that R2 gives
+  them. The called weight never falls.
+- A verdict or a timeout uses one of the called lifter's attempts, as R6 says, and changes nobody
+  else's record. The session isn't finished until everybody has had exactly their attempts.
+- A failed load, bar or verdict call uses no attempt. A load or verdict call that runs out of time
+  counts as failed. The third failure in a calling loses the platform, and nothing else does.
+- A retry leaves the lifter's clock as it was. Each load or verdict call gets its whole time.
+
+Loading and halts:
+- Until the bar is up, the clock stands exactly when the bar isn't loaded or a halt is in force. But
+  a halt doesn't stand a clock that has already run out.
+- A clock neither gains nor loses time by standing, and no attempt is used while it stands (part of
+  P8).
+- The session only waits for the bar to go up when it's loaded and no halt is in force (P9). That no
+  `up` is taken at any other time is checked on every call.
+- With loading on, the session waits for a load exactly when the bar doesn't hold the called weight.
+- A halt's time limit is set as it begins, and nothing extends it. Nothing that a coach, a loader or
+  the platform says begins or ends a halt.
+- The jury can't interrupt a load or a verdict, or change a lifter's record except by an overturn.
+
+Weight changes:
+- A change takes effect exactly when R8 allows it, and sets only that lifter's weight and count of
+  changes. A refused change, or a coach's failure, leaves the session as it was.
+- The called lifter is displaced exactly when their own accepted change leaves somebody else first.
+- No change uses an attempt, or alters the time left to a lifter who stays called. The only change
+  that can stand the clock is an accepted one of the called lifter's.
+
+Good lifts and overturns:
+- A good lift makes the called weight that lifter's best. Each lifter's best is always the heaviest
+  of their good lifts that weren't overturned, or none (P11).
+- Until the session ends, an overturn takes effect exactly when the attempt that ended last still
+  counts as good. The session ends with its last attempt, so that one can't be overturned.
+- An overturn puts the lifter's best back to what it was, and takes back the automatic 1 kg from
+  their floor (R6). Their weight goes back too, unless a change of theirs was accepted since or the
+  current calling is heavier than the lift.
+- An overturn neither uses nor gives back an attempt or a change, and alters nobody else's record
+  (P12). It leaves the calling, its weight, its clock and any halt as they were.
+
+Three things are proved about the start and the end:
+- No scenario file makes the parser panic. One that's accepted has 1 to 50 lifters, and time settings
+  of 1 ms to 10 minutes, with `final` < `short` ≤ `long`.
+- The program begins catching signals before it reads the file. It checks for one before the session,
+  and doesn't start if it finds one.
+- When a session finishes, is stopped or loses its platform, one result line is queued for printing
+  for each lifter, with their name and best, in order of start number. No results are promised if a
+  write fails, or a signal other than an interrupt or a termination kills the program.
 
 ## What's only tested
-- That the session is told of the right events, in the right order and at the right times. That's
-  all of the waiting: deadlines, cancels and signals, that a clock times out as soon as it has run
-  its length (P8), that a halt ends at its limit and a session does end (P10), and that no silent or
-  failing coach delays the clock or another coach (P7).
+- That the right calls are made, such as asking the loaders for the called weight, and that the
+  session is told of the right events, in the right order and at the right times. That's all of the
+  waiting:
+  - deadlines, cancels and signals, including which signals are caught;
+  - that a clock times out as soon as it has run its length, and no sooner (the rest of P8);
+  - that a halt ends at its limit, and a session does end (P10);
+  - that no silent or failing coach delays the clock or another coach (P7).
 - The text of every line but the results, including which refusal a change gets, and that the lines
   reach standard output.
 - For both of those, the whole program is compared with a plain model of the spec on random
