@@ -44,3 +44,63 @@ stands for a line break.
 5. **A file that's cut short can run without warning,** since its last line needs no line feed
    (NOTES.md) and nothing marks its end. If `lifter bob 102` is cut to `lifter bob 10`, Bob is called
    at 10 kg. Should a last line with no line feed be malformed?
+
+## 2027-01-06, second review, at 72fdd42
+One minor bug found, in the exit status. No session printed a wrong line or result.
+
+### Bug: a signal just after the session ends can kill the program
+- **Input:** `lifter ann 100; bar ann 0 fail; bar ann 0 fail; bar ann 0 fail` in tmp/s.txt, and one
+  SIGTERM or SIGINT as soon as the `result` line is read, as a caller that tidies up might send. It's
+  a race, so repeat it:
+
+      import collections, os, signal, subprocess
+      codes = collections.Counter()
+      for _ in range(3000):
+          child = subprocess.Popen(
+              ["tmp/main", "tmp/s.txt"], stdout=subprocess.PIPE, stderr=subprocess.DEVNULL)
+          for line in child.stdout:
+              if line.startswith(b"result"): os.kill(child.pid, signal.SIGTERM)
+          codes[child.wait()] += 1
+      print(codes)
+
+- **Right answer:** exit 4 every time. NOTES.md says "A signal that comes after the session has ended
+  is ignored", and none of SPEC.md's endings is death by one of these two signals.
+- **What it did:** SIGTERM killed it in 493 of 3,000 runs, and SIGINT in 561. A session that finishes
+  (`set attempts 1; lifter ann 100; bar ann 0 up; verdict ann 0 good`) should exit 0, and was killed
+  in 89 and 92. The rate varies, and a signal sent 0.1 ms or more later was always ignored. The
+  results were already printed, but the exit status no longer says how the session ended.
+
+### What was tried, on the built program
+- Ties, which the first review kept apart: 12,000 random sessions with calls of 0 to 4 ms and
+  deadlines of 1 to 22 ms. A third were suspended at random moments, and a quarter got a signal. A
+  checker written from SPEC.md searched for an order of whole events that gives each output, using
+  each queue's entries in turn. It didn't check times. All had one, but two ended in the bug above.
+- The longest waits, in real time: the default clocks and halt limit, changes 200 ms either side of
+  `final`, and bar, load and verdict answers 200 ms from a 10-minute deadline. All were right, and
+  within 15 ms. Output stalled for 10 minutes, and a scenario that took that long to come, lost nothing.
+- 30 million operations (3 s, 730 MB), a 4.5 GB scenario as a file and down a pipe, and a bad line of
+  100 MB. One of spaces is refused rightly, but takes 1.6 GB.
+- Both outputs sent to one file or pipe, appending, a non-blocking pipe, a closed, full or stalled
+  standard error, a limit on file size, and arguments that look like options.
+- Ctrl-C, Ctrl-S and typing at a terminal, and Ctrl-C in a pipeline.
+
+### For the owner to decide
+These follow the first review's five. All were seen.
+
+6. **An overturn can strike out a different lift from the one that the jury halted for** (R15, R17),
+   since a verdict still comes during a halt. Take `set attempts 1; lifter ann 100; lifter bob 101;
+   lifter cat 102; bar ann 0 up; verdict ann 0 good; bar bob 300 up; verdict bob 600 good;
+   jury 600 halt; jury 600 overturn; jury 300 resume; bar cat 300 up; verdict cat 0 bad`. Only Ann's
+   lift has been judged at `halted`, but it gives `overturned bob 1 101`, `result ann 100` and
+   `result bob -`, and nothing can undo that. Should an overturn name its lifter?
+7. **Ctrl-C in a pipeline loses the results.** With `lifter ann 100; bar ann 0 up;
+   verdict ann 0 good` and `tmp/main tmp/s.txt | tee log`, Ctrl-C ends `tee` too. Neither the screen
+   nor the log gets a `result` line, though the program says `stopped` and exits 5. `tee -i` keeps
+   them. Should README.md warn of that?
+8. **Lifters time out unseen while the output is stalled** (NOTES.md). With `set attempts 1;
+   set short 1000; set final 400; lifter ann 100; lifter bob 101`, press Ctrl-S after Ann's call, and
+   Ctrl-Q at 3 s. Bob's `call` only appears along with his `timeout`. Should a clock stand until its
+   `call` line is written?
+9. **The message for a failed write is longer than SPEC.md's.** To a full disk it's
+   `output was lost: "standard output": the disk is full`, so a caller that matches the whole line
+   would miss it. The spec was meant to record what the program does. Should it mention the reason?
