@@ -35,6 +35,10 @@ test "a malformed scenario calls nobody" with scenarios {
   (file, stderr) = each(
     ("# opening weights\nlifter ann heavy\n", "malformed line 2\n"),
     ("lifter ann 100\njury 300 overturn\njury 300 overturn ann\n", "malformed line 3\n"),
+    (
+      "lifter ann 100\njury 300 overturn ann 6\njury 300 overturn bob 1\nlifter bob 101\n",
+      "malformed line 3\n",
+    ),
     ("set attempts 1\n", "malformed: no lifters\n"),
     ("lifter ann 100\nset short 1000\n", "malformed: settings\n"),
     ("lifter ann 100\njury 300 halt\nload ann 300 ready\n", "malformed: settings\n"),
@@ -862,6 +866,70 @@ test "an overturn displaces nobody, even if it puts its lifter first" with scena
       bad ann 3 101
       result ann 100
       result bob 99
+      """,
+  )
+}
+
+test "an overturn that names an earlier lift doesn't strike out the one judged since"
+    with scenarios {
+  expect_session(
+    """
+      set attempts 1
+      lifter ann 100
+      lifter bob 101
+      lifter cat 102
+      bar ann 300 up
+      verdict ann 300 good
+      bar bob 300 up
+      verdict bob 600 good
+      jury 1200 halt
+      jury 600 overturn ann 1
+      jury 300 resume
+      bar cat 300 up
+      verdict cat 300 bad
+      """,
+    """
+      call ann 1 100 short
+      good ann 1 100
+      call bob 1 101 short
+      halted
+      good bob 1 101
+      call cat 1 102 short
+      clock cat stands 60
+      resumed
+      clock cat runs 60
+      bad cat 1 102
+      result ann 100
+      result bob 101
+      result cat -
+      """,
+  )
+}
+
+test "an overturn that names the latest attempt strikes it out, but not before it has ended"
+    with scenarios {
+  expect_session(
+    """
+      set attempts 1
+      lifter ann 100
+      lifter bob 101
+      bar ann 300 up
+      verdict ann 300 good
+      jury 900 overturn bob 1
+      jury 600 overturn ann 1
+      coach bob 1200 change 102
+      bar bob 1200 up
+      verdict bob 300 good
+      """,
+    """
+      call ann 1 100 short
+      good ann 1 100
+      call bob 1 101 short
+      change bob 102 ok
+      overturned ann 1 100
+      good bob 1 102
+      result ann -
+      result bob 102
       """,
   )
 }
