@@ -1315,12 +1315,14 @@ fn expect_predicted(expected: model.Prediction, stdout: Str, exit_code: Int?) {
   }
 }
 
-// Tries a story whose clock never stands, one with loaders or a jury, and one with overturns.
+// Tries a story whose clock never stands, one with loaders or a jury, one with overturns, and one
+// with reviews.
 fn each_story(seed: Int, step_ms: Int) -> model.Story {
   each(
     model.random_story(seed, step_ms),
     model.random_story_with_stands(seed, step_ms),
     model.random_story_with_overturns(seed, step_ms),
+    model.random_story_with_reviews(seed, step_ms),
   )
 }
 
@@ -1358,13 +1360,14 @@ test "a session that's held up, and perhaps stopped, prints what the model does"
 
 // A tie cuts a comparison short, so the two above would pass unnoticed if ties became common.
 test "the model predicts most sessions to their end" {
-  kind = each("plain", "stands", "overturns")
+  kind = each("plain", "stands", "overturns", "reviews")
   var undisturbed = 0, disturbed = 0
   for seed in 0..100 {
     story = match kind {
       "plain" => model.random_story(seed, 1)
       "stands" => model.random_story_with_stands(seed, 1)
-      else => model.random_story_with_overturns(seed, 1)
+      "overturns" => model.random_story_with_overturns(seed, 1)
+      else => model.random_story_with_reviews(seed, 1)
     }
 
     if model.predict(story).exit_code is not none { undisturbed += 1 }
@@ -1381,6 +1384,23 @@ test "most stories with overturns have one that takes effect" {
   predictions =
     List.filled_by(100, seed => model.predict(model.random_story_with_overturns(seed, 1)))
   expect predictions.count(prediction => prediction.stdout.contains("overturned")) > 50
+}
+
+test "in many stories with reviews, a name lets an overturn through, and in many it stops one" {
+  var let_through = 0, stopped = 0
+  for seed in 0..100 {
+    story = model.random_story_with_reviews(seed, 1)
+    var only_named = copy story, unnamed = copy story
+    only_named.operations.retain(
+      operation => operation.outcome != "overturn" or operation.target is not none
+    )
+    for edit operation in unnamed.operations { operation.target = none }
+    if model.predict(only_named).stdout.contains("overturned") { let_through += 1 }
+    if model.predict(unnamed) != model.predict(story) { stopped += 1 }
+  }
+
+  expect let_through > 25
+  expect stopped > 25
 }
 
 // Checks what has to hold of a session's output, whichever way its ties were taken.

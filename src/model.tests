@@ -10,7 +10,14 @@ pub const loading = 400
 pub const halt = 700
 
 // The jury's operations have no name.
-pub data Operation { kind: Text, name: Text, ms: Int, outcome: Text, kg: Int = 0 }
+pub data Operation {
+  kind: Text,
+  name: Text,
+  ms: Int,
+  outcome: Text,
+  kg: Int = 0,
+  target: Text? = none,  // the attempt that an overturn names, as in "ann 1"
+}
 
 pub data Story {
   attempts: Int,
@@ -105,6 +112,29 @@ pub fn random_story_with_overturns(seed: Int, step_ms: Int) -> Story {
   story
 }
 
+// A story whose jury keeps halting to review a lift. Most of its overturns name an attempt, which
+// may be the latest, an earlier one or one that's still to come.
+pub fn random_story_with_reviews(seed: Int, step_ms: Int) -> Story {
+  var story = random_story_with_stands(seed, step_ms), rng = random.new(seed ^ 3)
+  story.operations.retain(operation => operation.kind != "jury")
+  for _ in 0..5 + rng.below(20) {
+    for usual in ["halt", "overturn", "overturn", "overturn", "resume"] {
+      outcome = if rng.below(100) == 0 { "fail" } else { usual }
+      longest_ms = if outcome == "halt" { 1500 } else { 300 }
+      ms = rng.below(longest_ms / step_ms + 1) * step_ms
+      var operation = Operation { kind: "jury", name: "", ms, outcome }
+      if outcome == "overturn" and rng.below(10) > 0 {
+        (name, _) = story.openings[rng.below(story.openings.size)]
+        operation.target = "{name} {1 + rng.below(story.attempts)}"
+      }
+
+      story.operations.push(operation)
+    }
+  }
+
+  story
+}
+
 pub fn Story.file(self) -> Text {
   var file = "set short {short}\nset long {long}\nset final {final}\nset verdict {verdict}\n"
   file += "set attempts {@attempts}\nset halt {halt}\n"
@@ -113,6 +143,7 @@ pub fn Story.file(self) -> Text {
   for operation in @operations {
     file += if operation.kind == "jury" { "jury" } else { "{operation.kind} {operation.name}" }
     file += " {operation.ms} {operation.outcome}"
+    if operation.target is some(target) { file += " {target}" }
     file += if operation.outcome == "change" { " {operation.kg}\n" } else { "\n" }
   }
 
@@ -144,7 +175,7 @@ pub data Prediction { stdout: Text, exit_code: Int? }
 pub const silent = 1 << 40
 
 // A call that has been made, and when it returns.
-data Pending { at: Int = silent, outcome: Text = "silence", kg: Int = 0 }
+data Pending { at: Int = silent, outcome: Text = "silence", kg: Int = 0, target: Text? = none }
 
 data Person {
   name: Text,
@@ -248,7 +279,12 @@ fn Model.next_operation(edit self, kind: Str, name: Str) -> Pending {
     else return Pending {}
   operation = @story.operations.remove(at)
   if operation.outcome == "silence" { return Pending {} }
-  Pending { at: @now + operation.ms, outcome: operation.outcome, kg: operation.kg }
+  Pending {
+    at: @now + operation.ms,
+    outcome: operation.outcome,
+    kg: operation.kg,
+    target: operation.target,
+  }
 }
 
 fn Model.is_loaded(self) -> Bool { not @story.has_loading or @bar_kg == @calling_kg }
@@ -299,7 +335,7 @@ fn Model.settle_clock(edit self) {
 }
 
 fn Model.jury_returns(edit self) {
-  outcome = copy @jury.outcome
+  Pending { outcome, target, .. } = copy @jury
   @jury = if outcome == "fail" { Pending {} } else { @next_operation("jury", "") }
   if outcome == "fail" {
     @stdout += "lost jury\n"
@@ -309,13 +345,14 @@ fn Model.jury_returns(edit self) {
   } else if outcome == "resume" and @halt_ends != silent {
     @end_halt()
   } else if outcome == "overturn" {
-    @overturn()
+    @overturn(target)
   }
 }
 
-fn Model.overturn(edit self) {
+fn Model.overturn(edit self, target: Text?) {
   attempt = @latest else return
   if not attempt.is_good { return }
+  if target is some(named) and named != "{@people[attempt.who].name} {attempt.number}" { return }
 
   @latest = Attempt { ..attempt, is_good: false }
   edit person = @people[attempt.who]
