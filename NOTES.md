@@ -23,6 +23,7 @@
 9. A bar only goes up when it holds the called weight and no halt is in force (P9).
 10. No silent or failing loader or jury leaves the session waiting forever (P10).
 11. An overturn neither uses nor gives back an attempt, and changes no other lifter's record (P12).
+12. An overturn that names an attempt never strikes out any other (P13).
 
 ## Other rules that a user would notice
 - Only a line feed ends a scenario's line, and the last line needs none. A carriage return, a

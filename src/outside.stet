@@ -1,10 +1,14 @@
 // What the controller can ask of the coaches, the jury, the loaders and the platform.
 import ./lifters { StartNumber }
+import ./settings { Attempts }
 
 pub type Kg = Int where 1 <= it <= 500
 
+// The attempt that an overturn is meant for, if the jury says.
+pub data NamedAttempt { lifter: StartNumber, attempt: Attempts }
+
 pub type CoachAnswer = change(Kg) | failed
-pub type JuryAnswer = halt | resume | overturn | failed
+pub type JuryAnswer = halt | resume | overturn(NamedAttempt?) | failed
 pub type LoadAnswer = ready | failed
 pub type BarAnswer = up | failed
 pub type VerdictAnswer = good | bad | failed

@@ -1,6 +1,7 @@
 // Checks a scenario file, and turns it into a Scenario.
-import ./outside { BarAnswer, CoachAnswer, JuryAnswer, Kg, LoadAnswer, VerdictAnswer }
+import ./outside { BarAnswer, CoachAnswer, JuryAnswer, Kg, LoadAnswer, NamedAttempt, VerdictAnswer }
 import ./settings { Attempts, Entrant, Settings }
+import ./lifters { StartNumber }
 
 const max_lifters = 50
 const max_name_size = 16
@@ -76,7 +77,7 @@ fn Parser.read_line(edit self, line: [u8]) {
   match fields {
     ["set", key, value] => @set(key, value)
     ["lifter", name, kg] => @declare(name, read_kg(kg))
-    ["jury", ms, outcome] => @scenario.jury.push_back(read_jury_cue(read_ms(ms, 0), outcome))
+    ["jury", ms, ..] => @add_jury_cue(read_ms(ms, 0), fields[2..])
     [kind, name, ms, _, ..] => @add_cue(kind, name, read_ms(ms, 0), fields[3..])
     else => fail BadLine {}
   }
@@ -92,7 +93,7 @@ fn Parser.set(edit self, key: Str, value: Str) {
     "verdict" => settings.verdict = read_ms(value, 1)
     "loading" => settings.loading = read_ms(value, 1)
     "halt" => settings.halt = read_ms(value, 1)
-    "attempts" => settings.attempts = Attempts.of(read_number(value)) else fail BadLine {}
+    "attempts" => settings.attempts = read_attempts(value)
     else => fail BadLine {}
   }
 }
@@ -106,7 +107,7 @@ fn Parser.declare(edit self, name: Str, opening_weight: Kg) {
 }
 
 fn Parser.add_cue(edit self, kind: Str, name: Str, after: Duration, outcome: [Str]) {
-  lifter = @scenario.entrants.find_where(entrant => entrant.name == name) else fail BadLine {}
+  lifter = @read_lifter(name)
   edit cues = @scenario.cues[lifter]
   match (kind, outcome) {
     ("coach", ["change", kg]) => cues.coach.push_back(:answer(after, :change(read_kg(kg))))
@@ -126,16 +127,28 @@ fn Parser.add_cue(edit self, kind: Str, name: Str, after: Duration, outcome: [St
   }
 }
 
-fn read_jury_cue(after: Duration, outcome: Str) -> Cue<JuryAnswer> {
-  match outcome {
-    "halt" => :answer(after, :halt)
-    "resume" => :answer(after, :resume)
-    "overturn" => :answer(after, :overturn)
-    "fail" => :answer(after, :failed)
-    "silence" => :silence
+fn Parser.add_jury_cue(edit self, after: Duration, outcome: [Str]) {
+  cue: Cue<JuryAnswer> = match outcome {
+    ["halt"] => :answer(after, :halt)
+    ["resume"] => :answer(after, :resume)
+    ["overturn"] => :answer(after, :overturn(none))
+    ["overturn", name, attempt] => {
+      named = NamedAttempt { lifter: @read_lifter(name), attempt: read_attempts(attempt) }
+      :answer(after, :overturn(named))
+    }
+    ["fail"] => :answer(after, :failed)
+    ["silence"] => :silence
     else => fail BadLine {}
   }
+
+  @scenario.jury.push_back(cue)
 }
+
+fn Parser.read_lifter(self, name: Str) -> StartNumber {
+  @scenario.entrants.find_where(entrant => entrant.name == name) else fail BadLine {}
+}
+
+fn read_attempts(field: Str) -> Attempts { Attempts.of(read_number(field)) else fail BadLine {} }
 
 fn read_kg(field: Str) -> Kg { Kg.of(read_number(field)) else fail BadLine {} }
 

@@ -26,6 +26,8 @@ test "every kind of line is read, into its own queue" {
     load ann 11 silence
     jury 0 resume
     jury 15 overturn
+    jury 16 overturn ann 6
+    jury 17 overturn abcdefghijklmnoz 1
     jury 13 fail
     jury 14 silence
     verdict abcdefghijklmnoz 8 silence
@@ -48,7 +50,9 @@ test "every kind of line is read, into its own queue" {
   expect scenario.jury.map(cue => cue) == [
     :answer(12ms, :halt),
     :answer(0ms, :resume),
-    :answer(15ms, :overturn),
+    :answer(15ms, :overturn(none)),
+    :answer(16ms, :overturn(NamedAttempt { lifter: 0, attempt: 6 })),
+    :answer(17ms, :overturn(NamedAttempt { lifter: 1, attempt: 1 })),
     :answer(13ms, :failed),
     :silence,
   ]
@@ -138,6 +142,14 @@ const bad_lines: List<Text> = [
   "jury 0 ready",
   "jury 0 halt 1",
   "jury 0 overturn ann",
+  "jury 0 overturn 1",
+  "jury 0 overturn bob 1",
+  "jury 0 overturn ann 0",
+  "jury 0 overturn ann 7",
+  "jury 0 overturn ann 01",
+  "jury 0 overturn ann 1 100",
+  "jury 0 halt ann 1",
+  "jury 0",
   "verdict ann 0 overturn",
   "jury 600001 silence",
   "judge ann 0 fail",

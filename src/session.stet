@@ -5,7 +5,7 @@ import ./changes
 import ./lifters {
   GoodLift, Lifter, StartNumber, clock_length, follows_self, goes_before, next_lifter,
 }
-import ./outside { CoachAnswer, JuryAnswer }
+import ./outside { CoachAnswer, JuryAnswer, NamedAttempt }
 import ./settings { Entrant, Settings }
 
 const max_failures = 3
@@ -408,9 +408,12 @@ pub fn Session.hear_jury(edit self, answer: JuryAnswer, now: MonotonicTime) {
   claim @platform.loaded_weight == old @platform.loaded_weight
   claim @calling.continues(was, now)
 
-  // R17 and P11: an overturn strikes out the latest attempt if that stands as good, and takes back
-  // what it gave its lifter. Nothing else that the jury says touches a record.
-  claim if answer is :overturn and old @overturnable is some(lift) {
+  // R17 and P11: unless it names another, an overturn strikes out the latest attempt if that stands
+  // as good, and takes back what it gave its lifter. Nothing else that the jury says touches a
+  // record.
+  claim if answer is :overturn(named)
+      and old @overturnable is some(lift)
+      and (named is none or (named?.lifter == lift.lifter and named?.attempt == lift.attempt)) {
     before = old @lifters[lift.lifter]
     is_weight_kept = before.changes != 0 or old @lifters[was.lifter].weight > lift.kg
     weight = if is_weight_kept { before.weight } else { lift.kg }
@@ -421,6 +424,15 @@ pub fn Session.hear_jury(edit self, answer: JuryAnswer, now: MonotonicTime) {
     @lifters == old @lifters
       and @good_lifts == old @good_lifts
       and @overturnable == old @overturnable
+  }
+
+  // P13: an overturn that names an attempt never strikes out any other.
+  claim if answer is :overturn(some(named)) {
+    every index, lift in old @good_lifts {
+      if lift.lifter != named.lifter or lift.attempt != named.attempt {
+        @good_lifts.get(index) == lift
+      }
+    }
   }
 
   // P12: nobody gains or loses an attempt, and only the lifter who went last can be affected at
@@ -442,7 +454,7 @@ pub fn Session.hear_jury(edit self, answer: JuryAnswer, now: MonotonicTime) {
   spec limit = old @platform.halt_limit
   claim @platform.halt_limit == match answer {
     :halt if limit is none => now + @settings.halt
-    :halt | :overturn | :failed => limit
+    :halt | :overturn(_) | :failed => limit
     :resume => none
   }
 
@@ -459,7 +471,7 @@ pub fn Session.hear_jury(edit self, answer: JuryAnswer, now: MonotonicTime) {
   match answer {
     :halt => if not @platform.is_halted() { @halt(now) }
     :resume => if @platform.is_halted() { @resume(now) }
-    :overturn => @overturn()
+    :overturn(named) => @overturn(named)
     :failed => Board.show("lost jury")
   }
 }
@@ -554,8 +566,13 @@ fn Session.resume(edit self, now: MonotonicTime) {
   if @calling.awaited is :resume { @calling.run_clock(@lifters[@calling.lifter].name, now) }
 }
 
-fn Session.overturn(edit self) {
-  lift = @overturnable.take() else return
+fn Session.overturn(edit self, named: NamedAttempt?) {
+  lift = @overturnable else return
+  if named is some(meant) and (meant.lifter != lift.lifter or meant.attempt != lift.attempt) {
+    return
+  }
+
+  @overturnable = none
   @good_lifts = proof_only(@good_lifts[..@good_lifts.size - 1])
   Board.show("overturned {@lifters[lift.lifter].name} {lift.attempt} {lift.kg}")
   calling_weight = @lifters[@calling.lifter].weight

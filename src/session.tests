@@ -135,7 +135,7 @@ test "an overturn doesn't bring the bar down from another lifter's heavier calli
   var session = open([("ann", 100), ("bob", each(100, 101))])
   session.hear_all([:bar_up, :good_lift])
   session.hear_coach(1, :change(101), at(0s))  // Bob is now at 101, if he wasn't called at it.
-  session.hear_jury(:overturn, at(0s))
+  session.hear_jury(:overturn(none), at(0s))
   expect session.lifters[0].best is none and session.lifters[0].floor == 100
 
   session.hear_coach(0, :change(100), at(0s))
@@ -150,7 +150,7 @@ test "a lifter who is already called again keeps that calling and its weight aft
   is_bar_up = each(false, true)
   if is_bar_up { session.hear_all([:bar_up]) }
   calling = session.calling
-  session.hear_jury(:overturn, at(0s))
+  session.hear_jury(:overturn(none), at(0s))
   expect session.calling == calling
 
   if not is_bar_up { session.hear_all([:bar_up]) }
@@ -165,7 +165,7 @@ test "an overturn keeps a weight that was changed and then changed back" {
   session.hear_all([:bar_up, :good_lift])
   session.hear_coach(0, :change(105), at(0s))
   session.hear_coach(0, :change(101), at(0s))
-  session.hear_jury(:overturn, at(0s))
+  session.hear_jury(:overturn(none), at(0s))
   expect session.lifters[0].weight == 101 and session.lifters[0].changes == 2
 }
 
@@ -174,7 +174,7 @@ test "neither a refused change nor one from before the lift keeps the weight fro
   session.hear_coach(0, :change(100), at(0s))
   session.hear_all([:bar_up, :good_lift])
   session.hear_coach(0, :change(101), at(0s))
-  session.hear_jury(:overturn, at(0s))
+  session.hear_jury(:overturn(none), at(0s))
   session.hear_all([:overdue])
   expect Board.lines.last_items(4)
     == ["change ann 101 same", "overturned ann 1 100", "timeout bob 1 100", "call ann 2 100 short"]
