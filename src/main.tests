@@ -934,6 +934,119 @@ test "an overturn that names the latest attempt strikes it out, but not before i
   )
 }
 
+test "a last lift that's judged good during a halt can be overturned until the resume"
+    with scenarios {
+  expect_session(
+    """
+      set attempts 1
+      lifter ann 100
+      bar ann 300 up
+      verdict ann 600 good
+      jury 600 halt
+      jury 600 overturn
+      jury 300 resume
+      """,
+    """
+      call ann 1 100 short
+      halted
+      good ann 1 100
+      overturned ann 1 100
+      resumed
+      result ann -
+      """,
+  )
+}
+
+test "the wait over the last lift ends at the halt's limit, and every change is done"
+    with scenarios {
+  expect_session(
+    """
+      set halt 1800
+      set verdict 900
+      set attempts 1
+      lifter ann 100
+      bar ann 300 up
+      verdict ann 600 good
+      jury 600 halt
+      jury 900 halt
+      jury 600 fail
+      coach ann 1800 change 105
+      coach ann 900 change 106
+      """,
+    """
+      call ann 1 100 short
+      halted
+      good ann 1 100
+      change ann 105 done
+      lost jury
+      resumed
+      result ann 100
+      """,
+  )
+}
+
+test "nothing is loaded during the wait over the last lift, which an overturn can name"
+    with scenarios {
+  expect_session(
+    """
+      set attempts 2
+      set loading 1000
+      set halt 1500
+      lifter ann 100
+      load ann 300 ready
+      bar ann 300 up
+      verdict ann 300 good
+      load ann 300 ready
+      bar ann 300 up
+      verdict ann 600 good
+      jury 1800 halt
+      jury 600 overturn ann 1
+      jury 600 overturn ann 2
+      coach ann 2700 change 105
+      """,
+    """
+      call ann 1 100 short
+      loading 100
+      clock ann stands 60
+      loaded 100
+      clock ann runs 60
+      good ann 1 100
+      call ann 2 101 long
+      loading 101
+      clock ann stands 120
+      loaded 101
+      clock ann runs 120
+      halted
+      good ann 2 101
+      change ann 105 done
+      overturned ann 2 101
+      resumed
+      result ann 100
+      """,
+  )
+}
+
+test "a last lift that's judged after the halt has ended ends the session at once" with scenarios {
+  expect_session(
+    """
+      set attempts 1
+      lifter ann 100
+      bar ann 300 up
+      verdict ann 900 good
+      jury 600 halt
+      jury 300 resume
+      jury 600 overturn
+      """,
+    """
+      call ann 1 100 short
+      halted
+      resumed
+      good ann 1 100
+      result ann 100
+      """,
+  )
+}
+
 test "silent and failing coaches hold up neither the clock nor another coach" with scenarios {
   file = """
     set attempts 1
@@ -1072,6 +1185,26 @@ test "a signal stops a session whose clock stands, and no halt is resumed" with 
     process.signal(:term)
     expect process.wait_for_exit(10ms) == 5
     expect process.stdout().lines().last_items(3) == [last_line, "stopped", "result ann -"]
+  })
+}
+
+test "a signal stops the wait over the last lift" with scenarios {
+  file = """
+    set attempts 1
+    lifter ann 100
+    bar ann 300 up
+    verdict ann 600 good
+    jury 600 halt
+    jury 1400 overturn
+    """
+  with_scenario(file, () => {
+    process = start_command("s.txt")
+    (time, last_line, best) =
+      each((1500ms, "good ann 1 100", "100"), (3s, "overturned ann 1 100", "-"))
+    wait(time)
+    process.signal(:term)
+    expect process.wait_for_exit(10ms) == 5
+    expect process.stdout().lines().last_items(3) == [last_line, "stopped", "result ann {best}"]
   })
 }
 
@@ -1269,6 +1402,25 @@ test "after a hold-up, an overturn only reaches a lift whose verdict came before
       "lifter bob 100",
       "bar ann 0 up",
       "verdict ann 1000 good",
+      "jury {ms} overturn",
+    ],
+    lines,
+  )
+}
+
+test "after a hold-up, an overturn only reaches the last lift if it came before the halt's limit"
+    with scenarios {
+  (ms, is_overturned) = each((800, true), (1500, false))
+  var lines: List<Str> = ["call ann 1 100 short", "halted", "good ann 1 100"]
+  if is_overturned { lines.push("overturned ann 1 100") }
+  lines.extend(["resumed", if is_overturned { "result ann -" } else { "result ann 100" }])
+  expect_after_hold_up(
+    [
+      "set halt 1000",
+      "lifter ann 100",
+      "bar ann 0 up",
+      "verdict ann 500 good",
+      "jury 50 halt",
       "jury {ms} overturn",
     ],
     lines,
