@@ -142,6 +142,7 @@ test "in any order of simultaneous events, a clock runs its length and a bar wai
     model.random_story_with_stands(seed, step_ms),
     model.random_story_with_overturns(seed, step_ms),
     model.random_story_with_reviews(seed, step_ms),
+    model.random_story_with_slow_verdicts(seed, step_ms),
   )
   scenario.Scenario { settings, entrants, cues, jury } = scenario.parse(story.file())
   sim.set_max_delay(0ms)

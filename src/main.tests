@@ -1467,7 +1467,7 @@ fn expect_predicted(expected: model.Prediction, stdout: Str, exit_code: Int?) {
   }
 }
 
-// Tries a story whose clock never stands, one with loaders or a jury, one with overturns, and one
+// Tries a story whose clock never stands, one with loaders or a jury, one with overturns, and two
 // with reviews.
 fn each_story(seed: Int, step_ms: Int) -> model.Story {
   each(
@@ -1475,6 +1475,7 @@ fn each_story(seed: Int, step_ms: Int) -> model.Story {
     model.random_story_with_stands(seed, step_ms),
     model.random_story_with_overturns(seed, step_ms),
     model.random_story_with_reviews(seed, step_ms),
+    model.random_story_with_slow_verdicts(seed, step_ms),
   )
 }
 
@@ -1512,14 +1513,15 @@ test "a session that's held up, and perhaps stopped, prints what the model does"
 
 // A tie cuts a comparison short, so the two above would pass unnoticed if ties became common.
 test "the model predicts most sessions to their end" {
-  kind = each("plain", "stands", "overturns", "reviews")
+  kind = each("plain", "stands", "overturns", "reviews", "slow verdicts")
   var undisturbed = 0, disturbed = 0
   for seed in 0..100 {
     story = match kind {
       "plain" => model.random_story(seed, 1)
       "stands" => model.random_story_with_stands(seed, 1)
       "overturns" => model.random_story_with_overturns(seed, 1)
-      else => model.random_story_with_reviews(seed, 1)
+      "reviews" => model.random_story_with_reviews(seed, 1)
+      else => model.random_story_with_slow_verdicts(seed, 1)
     }
 
     if model.predict(story).exit_code is not none { undisturbed += 1 }
@@ -1555,11 +1557,18 @@ test "in many stories with reviews, a name lets an overturn through, and in many
   expect stopped > 25
 }
 
+test "many stories with slow verdicts end with a halt over the last lift" {
+  predictions =
+    List.filled_by(100, seed => model.predict(model.random_story_with_slow_verdicts(seed, 1)))
+  expect predictions.count(prediction => prediction.stdout.contains("resumed\nresult")) > 15
+}
+
 // Checks what has to hold of a session's output, whichever way its ties were taken.
 fn expect_fair(story: model.Story, actual: CommandResult) {
   lines = actual.stdout.lines()
   var weight = 0, retries = 0, ended = Map<Text, Int>()
   var latest = "", good_lifts = List<(Text, Text)>()
+  var is_halted = false, is_under_review = false
   for index, line in lines {
     match line.split(' ').list() {
       ["call", _, _, kg, _] => {
@@ -1572,6 +1581,7 @@ fn expect_fair(story: model.Story, actual: CommandResult) {
         ended.increment(name)
         expect attempt.to_int() == ended.get(name)
         if word == "good" { good_lifts.push((name, kg)) }
+        is_under_review = word == "good" and is_halted
         latest = line
       }
       ["overturned", name, attempt, kg] => {
@@ -1583,6 +1593,11 @@ fn expect_fair(story: model.Story, actual: CommandResult) {
         expect lines[index - 1].starts_with("change {name} ") and lines[index - 1].ends_with(" ok")
       }
       ["retry", ..] => retries += 1
+      ["halted"] => is_halted = true
+      ["resumed"] => {
+        is_halted = false
+        is_under_review = false
+      }
       else => {}
     }
   }
@@ -1598,6 +1613,7 @@ fn expect_fair(story: model.Story, actual: CommandResult) {
   } else {
     expect actual.exit_code == 0
     expect story.openings.all(((name, _)) => ended.get(name) == story.attempts)  // P6
+    expect not is_under_review                                                   // P14
   }
 }
 

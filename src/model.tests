@@ -135,6 +135,29 @@ pub fn random_story_with_reviews(seed: Int, step_ms: Int) -> Story {
   story
 }
 
+// The same, on a platform that never fails, with quick lifts and slow verdicts that are mostly
+// good. So the last lift is often judged during a halt.
+pub fn random_story_with_slow_verdicts(seed: Int, step_ms: Int) -> Story {
+  var story = random_story_with_reviews(seed, step_ms), rng = random.new(seed ^ 4)
+  story.operations.retain(operation => operation.kind is "coach" | "jury")
+  for (name, _) in copy story.openings {
+    for (kind, usual, least_ms) in [
+      ("load", "ready", 0),
+      ("bar", "up", 0),
+      ("verdict", "good", 300),
+    ] {
+      if kind == "load" and not story.has_loading { continue }
+      for _ in 0..20 {
+        outcome = if kind == "verdict" and rng.below(5) == 0 { "bad" } else { usual }
+        ms = (least_ms + rng.below(200)) / step_ms * step_ms
+        story.operations.push(Operation { kind, name, ms, outcome })
+      }
+    }
+  }
+
+  story
+}
+
 pub fn Story.file(self) -> Text {
   var file = "set short {short}\nset long {long}\nset final {final}\nset verdict {verdict}\n"
   file += "set attempts {@attempts}\nset halt {halt}\n"
@@ -366,6 +389,7 @@ fn Model.overturn(edit self, target: Text?) {
 fn Model.end_halt(edit self) {
   @stdout += "resumed\n"
   @halt_ends = silent
+  if @first() is none { @exit_code = 0 }
 }
 
 // Stable sorts, from R1's last tie-break to its first.
@@ -381,7 +405,14 @@ fn Model.first(self) -> Int? {
 
 fn Model.call_next(edit self) {
   who = @first() else {
-    @exit_code = 0
+    // After a last lift that's judged good during a halt, it's the halt's end that ends the
+    // session.
+    if @latest?.is_good == true and @halt_ends != silent {
+      @cancel_platform()
+    } else {
+      @exit_code = 0
+    }
+
     return
   }
 

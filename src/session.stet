@@ -71,6 +71,9 @@ pub type Session {
     every lifter in @lifters { lifter.attempts_left == 0 }
   }
 
+  // P14: nor does it finish while the jury has halted over a lift that it could still overturn.
+  claim if @ending == :finished { @platform.halt_limit is none or @overturnable is none }
+
   // P11: each lifter's best is the heaviest of their lifts that stand as good.
   claim every index, lifter in @lifters { lifter.best == heaviest(@good_lifts, index) }
 
@@ -543,6 +546,8 @@ fn Session.finish_loading(edit self, now: MonotonicTime) {
 }
 
 fn Session.halt(edit self, now: MonotonicTime) {
+  require @ending is none
+
   Board.show("halted")
   @platform.halt_limit = now + @settings.halt
   if @calling.awaited is not :bar { return }
