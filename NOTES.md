@@ -1,6 +1,11 @@
 # Notes
 
 ## Open questions about the spec
+- Should a lost platform wait for a halt over a good lift? The ticket words rule 13 as "unless the
+  session is stopped". But loading goes on during a halt, so three failed load calls can end the
+  session (R5) before the jury has spoken, and the lift then counts. We take "stopped" to cover that
+  too, and still exit 4 at once, since the ticket only describes a wait after the last attempt. To
+  wait here, R5 would have to say what a change or a signal gets meanwhile.
 - May the bar go back down after an overturn? The ticket returns the lifter's weight to the lift's
   KG, but by then the next calling, theirs or another's, may be at KG + 1. That clashes with rule 1
   below (P5), which the ticket doesn't name, so the rule wins: their best and floor go back, but
@@ -24,12 +29,13 @@
 10. No silent or failing loader or jury leaves the session waiting forever (P10).
 11. An overturn neither uses nor gives back an attempt, and changes no other lifter's record (P12).
 12. An overturn that names an attempt never strikes out any other (P13).
+13. Unless the session is cut short, a good lift judged during a halt can be overturned until that
+    halt or the next attempt ends, and no jury delays the results past the halt's limit (P14).
 
 ## Other rules that a user would notice
 - Only a line feed ends a scenario's line, and the last line needs none. A carriage return, a
   byte-order mark or a stray space makes a bad line.
 - `set loading` may come anywhere in the file, even after the `load` lines.
-- The session's last attempt can't be overturned, since the session ends with its verdict (R11).
 - The argument is always a path, even if it begins with a dash.
 - After a signal that comes before the first call, nobody is called. A regular file is still read and
   checked whole, so it gets its results, or exit 3 if it's malformed. A pipe or a terminal that

@@ -121,6 +121,7 @@ fn hear_until_call_ends(edit session: Session, round: Round) -> Progress {
       }
     }
 
+    if session.ending is not none { return :round_over }
     if session.awaited_call() != call {
       return if session.calling.awaited is :timeout { :same_round } else { :round_over }
     }

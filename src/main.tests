@@ -425,7 +425,7 @@ test "a halt keeps the time that's left, and a change is judged by it" with scen
   )
 }
 
-test "a halt carries over to the next calling, and the session's end doesn't wait for it"
+test "a halt carries over to the next calling, and a bad last lift doesn't wait for it"
     with scenarios {
   expect_session(
     """
@@ -1044,6 +1044,64 @@ test "a last lift that's judged after the halt has ended ends the session at onc
       good ann 1 100
       result ann 100
       """,
+  )
+}
+
+test "a halt that follows the one over the last lift comes too late" with scenarios {
+  expect_session(
+    """
+      set attempts 1
+      lifter ann 100
+      bar ann 300 up
+      verdict ann 600 good
+      jury 600 halt
+      jury 600 resume
+      jury 0 halt
+      jury 0 overturn
+      """,
+    """
+      call ann 1 100 short
+      halted
+      good ann 1 100
+      resumed
+      result ann 100
+      """,
+  )
+}
+
+test "a lost platform ends the session at once, even during a halt over a good lift"
+    with scenarios {
+  expect_session(
+    """
+      set loading 1000
+      lifter ann 100
+      load ann 0 ready
+      bar ann 300 up
+      verdict ann 600 good
+      jury 600 halt
+      load ann 300 fail
+      load ann 300 fail
+      load ann 300 fail
+      jury 2000 overturn
+      """,
+    """
+      call ann 1 100 short
+      loading 100
+      clock ann stands 60
+      loaded 100
+      clock ann runs 60
+      halted
+      good ann 1 100
+      call ann 2 101 long
+      loading 101
+      clock ann stands 120
+      retry ann load
+      retry ann load
+      lost platform
+      result ann 100
+      """,
+    exit_code: 4,
+    stderr: "platform lost\n",
   )
 }
 

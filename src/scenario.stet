@@ -1,7 +1,7 @@
 // Checks a scenario file, and turns it into a Scenario.
+import ./lifters { StartNumber }
 import ./outside { BarAnswer, CoachAnswer, JuryAnswer, Kg, LoadAnswer, NamedAttempt, VerdictAnswer }
 import ./settings { Attempts, Entrant, Settings }
-import ./lifters { StartNumber }
 
 const max_lifters = 50
 const max_name_size = 16

@@ -19,6 +19,7 @@ pub type Awaited =
   | bar
   | timeout  // A halt was heard after the clock had run out.
   | verdict
+  | review  // The session's last attempt was judged good during a halt, which has yet to end.
 
 // The call that's made to the platform for it.
 pub type PlatformCall = load(StartNumber, kg: Int) | bar(StartNumber) | verdict(StartNumber)
@@ -47,7 +48,7 @@ type Outcome = good | bad | timeout
 pub type Session {
   settings: Settings,
   pub readonly lifters: List<Lifter>,
-  pub readonly calling: Calling,  // the last one, once the session has ended
+  pub readonly calling: Calling,  // the last one, during a review or after the session's end
   pub readonly platform: Platform,
   pub readonly ending: Ending? = none,
   ended_attempts: Size = 0,
@@ -58,7 +59,9 @@ pub type Session {
   claim every index, lifter in @lifters { lifter.start_number == index }
 
   // Nobody is called without an attempt, or left needing a lighter bar than the one that's called.
-  claim if @ending is none { @lifters[@calling.lifter].attempts_left > 0 }
+  claim if @ending is none and @calling.awaited is not :review {
+    @lifters[@calling.lifter].attempts_left > 0
+  }
   claim every lifter in @lifters {
     if lifter.attempts_left > 0 { lifter.weight >= @lifters[@calling.lifter].weight }
   }
@@ -67,12 +70,15 @@ pub type Session {
   claim every lifter in @lifters {
     lifter.attempt - 1 + lifter.attempts_left == @settings.attempts
   }
-  claim if @ending == :finished {
+  claim if @ending == :finished or @calling.awaited is :review {
     every lifter in @lifters { lifter.attempts_left == 0 }
   }
 
   // P14: nor does it finish while the jury has halted over a lift that it could still overturn.
   claim if @ending == :finished { @platform.halt_limit is none or @overturnable is none }
+
+  // A review doesn't outlast its halt.
+  claim if @ending is none and @calling.awaited is :review { @platform.halt_limit is not none }
 
   // P11: each lifter's best is the heaviest of their lifts that stand as good.
   claim every index, lifter in @lifters { lifter.best == heaviest(@good_lifts, index) }
@@ -97,7 +103,7 @@ pub type Session {
   claim every lifter in @lifters { lifter.last_ended <= @ended_attempts }
 
   // R14: a load is awaited for just as long as the bar lacks the called weight.
-  claim if @ending is none {
+  claim if @ending is none and @calling.awaited is not :review {
     if @settings.loading is none {
       @calling.awaited is not :load
     } else if @calling.awaited is :load {
@@ -219,7 +225,7 @@ pub fn Session.awaited_call(self) -> PlatformCall? {
     :load => :load(@calling.lifter, @lifters[@calling.lifter].weight)
     :bar => :bar(@calling.lifter)
     :verdict => :verdict(@calling.lifter)
-    :resume | :timeout => none
+    :resume | :timeout | :review => none
   }
 }
 
@@ -228,7 +234,7 @@ pub fn Session.hear_platform(edit self, event: PlatformEvent, now: MonotonicTime
   require @ending is none
 
   // An answer has to be to the call that's awaited, and not to one that was canceled.
-  require @calling.awaited is not :resume
+  require @calling.awaited is not (:resume | :review)
   require @calling.awaited is not :timeout or event is :overdue
   require event is not :loaded or @calling.awaited is :load
   require event is not :bar_up or @calling.awaited is :bar
@@ -290,8 +296,19 @@ pub fn Session.hear_platform(edit self, event: PlatformEvent, now: MonotonicTime
       and every other in old @lifters { other.last_ended < after.last_ended }
   }
 
-  // R2: the next lifter is then called at once, on the long clock if it's the same one.
-  claim if ends_attempt and @ending != :finished {
+  // R11: the last attempt ends the session at once, unless it's judged good during a halt.
+  spec is_last = ends_attempt and every index, lifter in old @lifters {
+    lifter.attempts_left == if index == was.lifter { 1 } else { 0 }
+  }
+
+  claim if is_last and event is :good_lift and @platform.halt_limit is not none {
+    @ending is none and @calling.awaited is :review and @platform == old @platform
+  } else {
+    (@ending == :finished) == is_last and @calling.awaited is not :review
+  }
+
+  // R2: after any other, the next lifter is called at once, on the long clock if it's the same one.
+  claim if ends_attempt and not is_last {
     clock = if @calling.lifter == was.lifter { @settings.long } else { @settings.short }
     @ending is none and @has_new_calling(clock, old @platform.loaded_weight, now)
   }
@@ -404,9 +421,16 @@ pub fn Session.hear_coach(edit self, lifter: StartNumber, answer: CoachAnswer, n
 pub fn Session.hear_jury(edit self, answer: JuryAnswer, now: MonotonicTime) {
   require @ending is none
 
-  // The jury can't end the session, touch the bar, or displace anybody, or give or take any time.
+  // R11: the end of a review's halt finishes the session, and nothing else here ends it.
   spec was = old @calling
-  claim @ending is none and @lifters.size == old @lifters.size
+  claim if answer is :resume and was.awaited is :review {
+    @ending == :finished
+  } else {
+    @ending is none
+  }
+
+  // The jury can't touch the bar, or displace anybody, or give or take any time.
+  claim @lifters.size == old @lifters.size
   claim @lifters[was.lifter].weight == old @lifters[was.lifter].weight
   claim @platform.loaded_weight == old @platform.loaded_weight
   claim @calling.continues(was, now)
@@ -569,6 +593,7 @@ fn Session.resume(edit self, now: MonotonicTime) {
   Board.show("resumed")
   @platform.halt_limit = none
   if @calling.awaited is :resume { @calling.run_clock(@lifters[@calling.lifter].name, now) }
+  if @calling.awaited is :review { @ending = :finished }
 }
 
 fn Session.overturn(edit self, named: NamedAttempt?) {
@@ -585,7 +610,7 @@ fn Session.overturn(edit self, named: NamedAttempt?) {
 }
 
 fn Session.end_attempt(edit self, outcome: Outcome, now: MonotonicTime) {
-  require @ending is none
+  require @ending is none and @calling.time_kept is none
 
   edit lifter = @lifters[@calling.lifter]
   Board.show("{outcome.name} {lifter.name} {lifter.attempt} {lifter.weight}")
@@ -606,6 +631,7 @@ fn Session.end_attempt(edit self, outcome: Outcome, now: MonotonicTime) {
 
   match next_lifter(@lifters) {
     some(next) => @calling = call(next, @calling.lifter, edit @platform, @settings, now)
+    none if outcome is :good and @platform.is_halted() => @calling.await_review()
     none => @ending = :finished
   }
 }
@@ -697,6 +723,12 @@ fn Calling.await_load(edit self, settings: Settings, now: MonotonicTime) {
 // There's no deadline here, since the halt has its own limit.
 fn Calling.await_resume(edit self) {
   @awaited = :resume
+  @deadline = MonotonicTime.distant_future()
+}
+
+// Nor is there one here.
+fn Calling.await_review(edit self) {
+  @awaited = :review
   @deadline = MonotonicTime.distant_future()
 }
 
