@@ -5,6 +5,8 @@ import unix
 import server/scenarios { CommandResult, run_command, start_command, wait }
 import ./model
 
+const stop_signals: List<unix.SignalKind> = [:int, :term, :hup]  // R12
+
 // Runs `scene` on a machine that has the scenario in s.txt, and whose timers are exact.
 fn with_scenario(file: Str, scene: fn()) {
   sim.set_max_delay(0ms)
@@ -1220,7 +1222,7 @@ test "a signal stops the session, and the unended attempt isn't recorded" with s
   with_scenario(file, () => {
     process = start_command("s.txt")
     wait(each(2500ms, 3500ms))  // during the second bar call, or the second verdict call
-    process.signal(each(unix.SignalKind.int, :term))
+    process.signal(each(stop_signals))
     expect process.wait_for_exit(10ms) == 5
     expect process.stderr() == "stopped\n"
     expect process.stdout() == """
@@ -1240,7 +1242,7 @@ test "a signal stops a session whose clock stands, and no halt is resumed" with 
     process = start_command("s.txt")
     (time, last_line) = each((1s, "halted"), (3s, "loaded 100"))
     wait(time)
-    process.signal(:term)
+    process.signal(each(stop_signals))
     expect process.wait_for_exit(10ms) == 5
     expect process.stdout().lines().last_items(3) == [last_line, "stopped", "result ann -"]
   })
@@ -1260,7 +1262,7 @@ test "a signal stops the wait over the last lift" with scenarios {
     (time, last_line, best) =
       each((1500ms, "good ann 1 100", "100"), (3s, "overturned ann 1 100", "-"))
     wait(time)
-    process.signal(:term)
+    process.signal(each(stop_signals))
     expect process.wait_for_exit(10ms) == 5
     expect process.stdout().lines().last_items(3) == [last_line, "stopped", "result ann {best}"]
   })
@@ -1271,7 +1273,7 @@ test "a signal while the file is being read calls nobody, and gets its results" 
     simulate(replay: "slow(Fs.read, 1, 2s)", () => {
       process = start_command("s.txt")
       wait(1s)
-      process.signal(each(unix.SignalKind.int, :term))
+      process.signal(each(stop_signals))
       expect process.wait_for_exit(2s) == 5
       expect process.stdout() == "stopped\nresult ann -\nresult bob -\n"
       expect process.stderr() == "stopped\n"
@@ -1499,7 +1501,7 @@ test "a signal during a hold-up doesn't drop what had already come" with scenari
     wait(100ms)
     process.signal(:stop)
     wait(2500ms)
-    process.signal(:term)
+    process.signal(each(stop_signals))
     process.signal(:cont)
     expect process.wait_for_exit(10ms) == 5
     expect process.stdout() == """
@@ -1552,7 +1554,7 @@ test "a session that's held up, and perhaps stopped, prints what the model does"
   signals: List<(Int, unix.SignalKind)> = [
     (interference.suspend_at, :stop),
     (interference.resume_at, :cont),
-    (interference.signal_at, :term),
+    (interference.signal_at, stop_signals[seed.floor_mod(stop_signals.size)]),
   ]
 
   with_scenario(story.file(), () => {
