@@ -17,7 +17,7 @@ claim before play { last sockets.SignalQueue.next returned none }
 
 fn main() -> u8 {
   [argument] = Env.args() else return io.report(1, "usage: one scenario file")
-  sockets.receive_signals([:int, :term], signals => run_file("{argument}", signals))
+  sockets.receive_signals([:int, :term, :hup], signals => run_file("{argument}", signals))
 }
 
 fn run_file(path: Path, signals: sockets.SignalQueue) -> u8 {
