@@ -53,3 +53,23 @@ SECOND_LIFT = "set attempts 2\nbar ann 2000 up\nverdict ann 0 good\n"
 expect_equal(
     close_terminal_during(["nohup", *COMMAND], ONE_LIFT + SECOND_LIFT),
     (0, FIRST_LINES + "good ann 2 101\nresult ann 101\n"))
+
+
+def signal_after(last_word, number):
+    """Sends one signal as soon as a line begins with the word, and returns the exit code."""
+    with subprocess.Popen(COMMAND, stdout=subprocess.PIPE, stderr=subprocess.STDOUT) as child:
+        assert any(line.startswith(last_word) for line in child.stdout)
+        os.kill(child.pid, number)
+        return child.wait()
+
+
+# This is a race, so each case is tried many times.
+print("A signal after the end doesn't change the exit code.")
+for scenario, last_word, exit_code in [
+    ("lifter ann 100\n" + "bar ann 0 fail\n" * 3, b"result", 4),
+    (ONE_LIFT + "set attempts 1\n", b"result", 0),
+    ("lifter ann heavy\n", b"malformed", 3),
+]:
+    Path("s.txt").write_text(scenario)
+    for number in STOP_SIGNALS:
+        expect_equal({signal_after(last_word, number) for _ in range(300)}, {exit_code})
