@@ -15,6 +15,9 @@ import ./settings { Entrant }
 claim before io.read inside sockets.receive_signals { true }
 claim before play { last sockets.SignalQueue.next returned none }
 
+// P15: signals stay caught until the process is gone, so that none can change its exit code.
+claim before Signals.release { false }
+
 fn main() -> u8 {
   [argument] = Env.args() else return io.report(1, "usage: one scenario file")
   sockets.receive_signals([:int, :term, :hup], signals => run_file("{argument}", signals))
