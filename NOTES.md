@@ -31,6 +31,8 @@
 12. An overturn that names an attempt never strikes out any other (P13).
 13. Unless the session is cut short, a good lift judged during a halt can be overturned until that
     halt or the next attempt ends, and no jury delays the results past the halt's limit (P14).
+14. An interrupt, a termination or a hang-up never costs a session its results while they can be
+    written, nor changes the exit status of one that has ended (P15).
 
 ## Other rules that a user would notice
 - Only a line feed ends a scenario's line, and the last line needs none. A carriage return, a
@@ -40,7 +42,6 @@
 - After a signal that comes before the first call, nobody is called. A regular file is still read and
   checked whole, so it gets its results, or exit 3 if it's malformed. A pipe or a terminal that
   hasn't ended is given up on, and `stopped` then has no results after it.
-- A signal that comes after the session has ended is ignored.
 - No call is made while the process is suspended. So a bar call that failed meanwhile is retried only
   afterward, and if the clock has run out by then, the attempt times out.
 - A signal that's sent to a suspended process counts from when it goes on, so the answers that came

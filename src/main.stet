@@ -20,7 +20,10 @@ claim before Signals.release { false }
 
 fn main() -> u8 {
   [argument] = Env.args() else return io.report(1, "usage: one scenario file")
-  sockets.receive_signals([:int, :term, :hup], signals => run_file("{argument}", signals))
+  sockets.receive_signals([:int, :term, :hup], signals => {
+    // Returning would let go of the signals just before the exit.
+    tasks.quit(run_file("{argument}", signals))
+  })
 }
 
 fn run_file(path: Path, signals: sockets.SignalQueue) -> u8 {
