@@ -6,11 +6,6 @@
   session (R5) before the jury has spoken, and the lift then counts. We take "stopped" to cover that
   too, and still exit 4 at once, since the ticket only describes a wait after the last attempt. To
   wait here, R5 would have to say what a change or a signal gets meanwhile.
-- May the bar go back down after an overturn? The ticket returns the lifter's weight to the lift's
-  KG, but by then the next calling, theirs or another's, may be at KG + 1. That clashes with rule 1
-  below (P5), which the ticket doesn't name, so the rule wins: their best and floor go back, but
-  their weight stays at KG + 1, and a change to KG is `low`. So a lifter only gets to try the weight
-  again if somebody else is still called at it. To allow more, P5 would need an exception.
 
 ## Rules that must always hold
 1. Nobody is called out of turn, and the weight on the bar never goes down (R1, P2, P5).
@@ -35,8 +30,8 @@
     written, nor changes the exit status of one that has ended (P15).
 
 ## Other rules that a user would notice
-- Only a line feed ends a scenario's line, and the last line needs none. A carriage return, a
-  byte-order mark or a stray space makes a bad line.
+- Only a line feed ends a scenario's line. A carriage return, a byte-order mark or a stray space
+  makes a bad line.
 - `set loading` may come anywhere in the file, even after the `load` lines.
 - The argument is always a path, even if it begins with a dash.
 - After a signal that comes before the first call, nobody is called. A regular file is still read and
@@ -46,6 +41,4 @@
   afterward, and if the clock has run out by then, the attempt times out.
 - A signal that's sent to a suspended process counts from when it goes on, so the answers that came
   before then are still heard.
-- A running clock doesn't pause while the process is suspended.
-- A slow reader of standard output doesn't hold up the session. The program waits for it to take the
-  last line before exiting.
+- However a session ends, the program waits for a slow reader to take the last line before exiting.

@@ -33,6 +33,15 @@ That prints each of these lines as it happens. Ctrl-C stops a session and prints
     result ann -
     result bob 102
 
+Take care with these during a session:
+- Suspending the program, as with Ctrl-Z, doesn't stand the clock. A lifter can lose an attempt or a
+  change by it.
+- Nor does stalled output, as with Ctrl-S or a slow reader. Lifters are called, and can time out,
+  unseen.
+- Ctrl-C also ends a pipeline's reader, which loses the results. So keep a log with
+  `tmp/main tmp/session.txt | tee -i log`. Only output that goes straight to a file outlives a
+  closed terminal.
+
 To use real devices, provide the port in src/outside.stet in place of src/playback.stet. After a
 hold-up, answers are heard in the order that their calls return. Playback's calls are timers, which
 return in the order that they fell due, and a provider for devices would have to see to that itself.

@@ -66,3 +66,16 @@ awk 'BEGIN {
 printf '%s\n' 'call ann 1 100 short' 'good ann 1 100' 'call bob 1 110 short' \
   'overturned ann 1 100' 'change cat 121 ok' 'timeout bob 1 110' 'call cat 1 121 short' \
   'change cat 122 ok' 'timeout cat 1 122' 'result ann -' 'result bob -' 'result cat -' | diff - out
+
+# The jury halts over the last lift, and then says a million things that should do nothing. Its halt
+# still has to end between Ann's two changes, so that only the first is heard.
+echo "A flood from the jury neither strikes out a lift that it doesn't name nor delays the results."
+awk 'BEGIN {
+  print "set halt 2500\nset attempts 1\nlifter ann 100\nlifter bob 110"
+  print "bar ann 0 up\nverdict ann 0 good\nbar bob 0 up\nverdict bob 1000 good"
+  print "coach ann 2000 change 120\ncoach ann 2000 change 121\njury 500 halt"
+  for (i = 0; i < 500000; i++) print "jury 0 halt\njury 0 overturn ann 1"
+}' > s.txt
+"$PROGRAM" s.txt > out
+printf '%s\n' 'call ann 1 100 short' 'good ann 1 100' 'call bob 1 110 short' halted \
+  'good bob 1 110' 'change ann 120 done' resumed 'result ann 100' 'result bob 110' | diff - out
