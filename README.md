@@ -21,7 +21,7 @@ NOTES.md has what we decided where it's silent.
     END
     tmp/main tmp/session.txt
 
-That prints each of these lines as it happens. Ctrl-C stops a session and prints the results so far.
+That prints each of these lines as it happens.
 
     call ann 1 100 short
     change ann 105 ok
@@ -32,6 +32,14 @@ That prints each of these lines as it happens. Ctrl-C stops a session and prints
     bad ann 1 105
     result ann -
     result bob 102
+
+A plain `overturn` strikes out whichever attempt ended last, and a verdict can come during a halt. So
+it's safer to name the lift, as in `jury 600 overturn ann 1`, which does nothing unless that attempt
+is the latest. Neither form reaches an earlier attempt. If the session's last lift is judged good
+during a halt, the results wait until that halt ends.
+
+Ctrl-C, a termination or a hang-up, as from closing the terminal, stops a session and prints the
+results so far. Under `nohup`, a hang-up is ignored.
 
 Take care with these during a session:
 - Suspending the program, as with Ctrl-Z, doesn't stand the clock. A lifter can lose an attempt or a
@@ -88,7 +96,11 @@ Good lifts and overturns:
 - A good lift makes the called weight that lifter's best. Each lifter's best is always the heaviest
   of their good lifts that weren't overturned, or none (P11).
 - Until the session ends, an overturn takes effect exactly when the attempt that ended last still
-  counts as good. The session ends with its last attempt, so that one can't be overturned.
+  counts as good, and the overturn names no other. One that names an attempt leaves every other good
+  lift standing (P13).
+- A last attempt that's judged good during a halt leaves the session open, and the end of that halt
+  finishes it (part of P14). Any other last attempt finishes it at once. A lost platform doesn't wait
+  for a halt.
 - An overturn puts the lifter's best back to what it was, and takes back the automatic 1 kg from
   their floor (R6). Their weight goes back too, unless a change of theirs was accepted since or the
   current calling is heavier than the lift.
@@ -98,19 +110,20 @@ Good lifts and overturns:
 Three things are proved about the start and the end:
 - No scenario file makes the parser panic. One that's accepted has 1 to 50 lifters, and time settings
   of 1 ms to 10 minutes, with `final` < `short` ≤ `long`.
-- The program begins catching signals before it reads the file. It checks for one before the session,
-  and doesn't start if it finds one.
+- The program begins catching signals before it reads the file, and never lets go of them (part of
+  P15). It checks for one before the session, and doesn't start if it finds one.
 - When a session finishes, is stopped or loses its platform, one result line is queued for printing
   for each lifter, with their name and best, in order of start number. No results are promised if a
-  write fails, or a signal other than an interrupt or a termination kills the program.
+  write fails, or a signal other than an interrupt, a termination or a hang-up kills the program.
 
 ## What's only tested
 - That the right calls are made, such as asking the loaders for the called weight, and that the
   session is told of the right events, in the right order and at the right times. That's all of the
   waiting:
-  - deadlines, cancels and signals, including which signals are caught;
+  - deadlines, cancels and signals, including which signals are caught, and that a late one leaves
+    the exit code alone (the rest of P15);
   - that a clock times out as soon as it has run its length, and no sooner (the rest of P8);
-  - that a halt ends at its limit, and a session does end (P10);
+  - that a halt ends at its limit, and a session does end (P10 and the rest of P14);
   - that no silent or failing coach delays the clock or another coach (P7).
 - The text of every line but the results, including which refusal a change gets, and that the lines
   reach standard output.
@@ -122,10 +135,10 @@ Three things are proved about the start and the end:
 - Which scenarios are accepted and what's read from them, that the lifters reach the session in file
   order, and the messages and exit codes.
 - What's printed after a signal that comes before the first call, including the results.
-- On the built program, by the scripts in test/: real signals, a suspended process, a failed write,
-  a scenario in a pipe, 50 lifters with 6 attempts each, a million changes with a slow reader, and
-  a million halts and resumes, or overturns, from the jury.
-  slow/long_waits.sh tries long real waits, and is run by hand.
+- On the built program, by the scripts in test/: real signals, a closed terminal, `nohup`, a
+  suspended process, a failed write, a scenario in a pipe, 50 lifters with 6 attempts each, a million
+  changes with a slow reader, and a million halts and resumes, or overturns, from the jury.
+  slow/long_waits.sh tries long real waits, and is run by hand. test/signals.py needs Python 3.
 
 ## What's checked at run time
 The program panics if a session is told of anything after it has ended, or of an answer to a load,
