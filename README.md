@@ -80,7 +80,7 @@ Loading and halts:
   P8).
 - The session only waits for the bar to go up when it's loaded and no halt is in force (P9). That no
   `up` is taken at any other time is checked on every call.
-- With loading on, the session waits for a load exactly when the bar doesn't hold the called weight.
+- With loading on, a calling waits for a load exactly when the bar doesn't hold the called weight.
 - A halt's time limit is set as it begins, and nothing extends it. Nothing that a coach, a loader or
   the platform says begins or ends a halt.
 - The jury can't interrupt a load or a verdict, or change a lifter's record except by an overturn.

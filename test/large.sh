@@ -73,7 +73,7 @@ echo "A flood from the jury neither strikes out a lift that it doesn't name nor 
 awk 'BEGIN {
   print "set halt 2500\nset attempts 1\nlifter ann 100\nlifter bob 110"
   print "bar ann 0 up\nverdict ann 0 good\nbar bob 0 up\nverdict bob 1000 good"
-  print "coach ann 2000 change 120\ncoach ann 2000 change 121\njury 500 halt"
+  print "coach ann 2000 change 120\ncoach ann 2000 change 121\njury 500 halt\njury 1000 halt"
   for (i = 0; i < 500000; i++) print "jury 0 halt\njury 0 overturn ann 1"
 }' > s.txt
 "$PROGRAM" s.txt > out
