@@ -1,33 +1,29 @@
 # Notes
 
-## Open questions about the spec
-- Should a lost platform wait for a halt over a good lift? The ticket words rule 13 as "unless the
-  session is stopped". But loading goes on during a halt, so three failed load calls can end the
-  session (R5) before the jury has spoken, and the lift then counts. We take "stopped" to cover that
-  too, and still exit 4 at once, since the ticket only describes a wait after the last attempt. To
-  wait here, R5 would have to say what a change or a signal gets meanwhile.
-
 ## Rules that must always hold
+The numbers in brackets are SPEC.md's rules and promises.
+
 1. Nobody is called out of turn, and the weight on the bar never goes down (R1, P2, P5).
 2. A lifter gets the whole clock that's due to them, and no more, however often it stands. It times
    out as soon as it has run its whole length (R2, R3, R16, P3, P8).
-3. A change is accepted exactly when the rules allow it, and a refused one costs nothing (R8, P1, P4).
-4. Nobody loses the platform to another lifter's change, or an attempt to being displaced (R9, R10).
-5. Every lifter gets all of their attempts, and then the program ends with nothing waiting (P6).
-6. No coach can hold up another coach, or stop the clock except by the called lifter's accepted
+3. A bar only goes up when it holds the called weight and no halt is in force (P9).
+4. A change is accepted exactly when the rules allow it, and a refused one costs nothing. Nobody
+   loses the platform to another lifter's change, or an attempt to being displaced (R8 to R10, P1,
+   P4).
+5. No coach can hold up another coach, or stop the clock except by the called lifter's accepted
    change (P7).
-7. However the session ends, the results are printed, and count only lifts that were judged good. An
-   overturned lift never counts, and every other good lift does (P11).
-8. Events that are well apart are heard in the order that they came, even after long waits or a
+6. Events that are well apart are heard in the order that they came, even after long waits or a
    hold-up (R13).
-9. A bar only goes up when it holds the called weight and no halt is in force (P9).
-10. No silent or failing loader or jury leaves the session waiting forever (P10).
-11. An overturn neither uses nor gives back an attempt, and changes no other lifter's record (P12).
-12. An overturn that names an attempt never strikes out any other (P13).
-13. Unless the session is cut short, a good lift judged during a halt can be overturned until that
-    halt or the next attempt ends, and no jury delays the results past the halt's limit (P14).
-14. An interrupt, a termination or a hang-up never costs a session its results while they can be
-    written, nor changes the exit status of one that has ended (P15).
+7. A result counts every good lift that wasn't overturned, and nothing else. An overturn neither uses
+   nor gives back an attempt, changes no other lifter's record, and if it names an attempt, never
+   strikes out any other (P11 to P13).
+8. Unless the session is stopped or fails, a good lift judged during a halt can be overturned until
+   that halt or the next attempt ends (P14).
+9. Every session ends, with nothing left waiting, and unless it's stopped or fails, every lifter has
+   had all of their attempts. No silent or failing loader or jury leaves it waiting forever, and no
+   jury delays the results past the halt's limit (P6, P10, P14).
+10. However a session ends, even by an interrupt, a termination or a hang-up, its results are printed
+    if they can be written. None of those signals changes the exit status once it has ended (P15).
 
 ## Other rules that a user would notice
 - Only a line feed ends a scenario's line. A carriage return, a byte-order mark or a stray space
