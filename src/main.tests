@@ -42,6 +42,7 @@ test "a malformed scenario calls nobody" with scenarios {
       "malformed line 3\n",
     ),
     ("set attempts 1\n", "malformed: no lifters\n"),
+    ("# nobody has weighed in\nset short 1000\njury 300 halt\n", "malformed: no lifters\n"),
     ("lifter ann 100\nset short 1000\n", "malformed: settings\n"),
     ("lifter ann 100\njury 300 halt\nload ann 300 ready\n", "malformed: settings\n"),
   )
@@ -126,6 +127,36 @@ test "the lower attempt goes first, and a silent bar times out" with scenarios {
   )
 }
 
+test "at the same weight and attempt, whoever lifted earlier goes first" with scenarios {
+  expect_session(
+    """
+      set attempts 2
+      lifter ann 101
+      lifter bob 100
+      bar bob 300 up
+      verdict bob 300 good
+      bar ann 300 up
+      verdict ann 300 bad
+      bar bob 300 up
+      verdict bob 300 bad
+      bar ann 300 up
+      verdict ann 300 good
+      """,
+    """
+      call bob 1 100 short
+      good bob 1 100
+      call ann 1 101 short
+      bad ann 1 101
+      call bob 2 101 short
+      bad bob 2 101
+      call ann 2 101 short
+      good ann 2 101
+      result ann 101
+      result bob 100
+      """,
+  )
+}
+
 test "three failed bar calls lose the platform" with scenarios {
   expect_session(
     """
@@ -146,6 +177,37 @@ test "three failed bar calls lose the platform" with scenarios {
       """,
     exit_code: 4,
     stderr: "platform lost\n",
+  )
+}
+
+test "retried bar calls don't put off the timeout, and the next calling counts failures afresh"
+    with scenarios {
+  expect_session(
+    """
+      set attempts 2
+      set short 1200
+      set long 2000
+      set final 400
+      lifter ann 100
+      bar ann 300 fail
+      bar ann 300 fail
+      bar ann 900 up
+      bar ann 300 fail
+      bar ann 300 up
+      verdict ann 300 fail
+      verdict ann 300 good
+      """,
+    """
+      call ann 1 100 short
+      retry ann bar
+      retry ann bar
+      timeout ann 1 100
+      call ann 2 100 long
+      retry ann bar
+      retry ann verdict
+      good ann 2 100
+      result ann 100
+      """,
   )
 }
 
@@ -222,6 +284,42 @@ test "refusals aren't counted, and a third change is spent" with scenarios {
       change ann 105 spent
       good ann 1 104
       result ann 104
+      """,
+  )
+}
+
+test "a waiting lifter may come down to the called weight, and displaces nobody" with scenarios {
+  expect_session(
+    """
+      set attempts 1
+      lifter ann 105
+      lifter bob 100
+      lifter cat 102
+      coach ann 300 change 99
+      coach ann 300 change 100
+      coach bob 900 change 100
+      bar bob 1200 up
+      verdict bob 600 good
+      coach bob 600 change 104
+      bar ann 300 up
+      verdict ann 300 good
+      bar cat 300 up
+      verdict cat 300 bad
+      """,
+    """
+      call bob 1 100 short
+      change ann 99 low
+      change ann 100 ok
+      change bob 100 same
+      change bob 104 late
+      good bob 1 100
+      call ann 1 100 short
+      good ann 1 100
+      call cat 1 102 short
+      bad cat 1 102
+      result ann 100
+      result bob 100
+      result cat -
       """,
   )
 }
@@ -567,6 +665,38 @@ test "a halt's limit doesn't end a later halt" with scenarios {
   )
 }
 
+test "a later halt ends at its own limit, and the lift then goes ahead" with scenarios {
+  expect_session(
+    """
+      set attempts 1
+      set halt 1200
+      lifter ann 100
+      jury 400 halt
+      jury 300 resume
+      jury 300 halt
+      coach ann 1900 fail
+      bar ann 0 silence
+      bar ann 0 silence
+      bar ann 300 up
+      verdict ann 300 good
+      """,
+    """
+      call ann 1 100 short
+      halted
+      clock ann stands 60
+      resumed
+      clock ann runs 60
+      halted
+      clock ann stands 60
+      lost coach ann
+      resumed
+      clock ann runs 60
+      good ann 1 100
+      result ann 100
+      """,
+  )
+}
+
 test "a silent loader loses the platform, even during a halt" with scenarios {
   expect_session(
     """
@@ -872,6 +1002,30 @@ test "an overturn displaces nobody, even if it puts its lifter first" with scena
   )
 }
 
+test "an overturn doesn't bring down a calling that has risen past 500 kg" with scenarios {
+  expect_session(
+    """
+      set attempts 2
+      lifter ann 500
+      bar ann 300 up
+      verdict ann 300 good
+      jury 900 overturn ann 1
+      coach ann 1200 change 500
+      bar ann 900 up
+      verdict ann 300 bad
+      """,
+    """
+      call ann 1 500 short
+      good ann 1 500
+      call ann 2 501 long
+      overturned ann 1 500
+      change ann 500 low
+      bad ann 2 501
+      result ann -
+      """,
+  )
+}
+
 test "an overturn that names an earlier lift doesn't strike out the one judged since"
     with scenarios {
   expect_session(
@@ -1085,6 +1239,41 @@ test "a lost platform ends the session at once, even during a halt over a good l
       load ann 300 fail
       load ann 300 fail
       jury 2000 overturn
+      """,
+    """
+      call ann 1 100 short
+      loading 100
+      clock ann stands 60
+      loaded 100
+      clock ann runs 60
+      halted
+      good ann 1 100
+      call ann 2 101 long
+      loading 101
+      clock ann stands 120
+      retry ann load
+      retry ann load
+      lost platform
+      result ann 100
+      """,
+    exit_code: 4,
+    stderr: "platform lost\n",
+  )
+}
+
+test "an overturn that names its lift comes too late once the platform is lost" with scenarios {
+  expect_session(
+    """
+      lifter ann 100
+      load ann 300 ready
+      bar ann 300 up
+      verdict ann 600 good
+      jury 900 halt
+      load ann 300 fail
+      load ann 300 fail
+      load ann 300 fail
+      jury 1800 overturn ann 1
+      set loading 1000
       """,
     """
       call ann 1 100 short
