@@ -1,11 +1,12 @@
 // What the controller can ask of the coaches, the jury, the loaders and the platform.
 import ./lifters { StartNumber }
-import ./settings { Attempts }
+import ./settings { Kg, max_attempts }
 
-pub type Kg = Int where 1 <= it <= 500
+// Which of a lifter's attempts is meant. It may be more than this session gives them.
+pub type AttemptNumber = Int where 1 <= it <= max_attempts
 
 // The attempt that an overturn is meant for, if the jury says.
-pub data NamedAttempt { lifter: StartNumber, attempt: Attempts }
+pub data NamedAttempt { lifter: StartNumber, attempt: AttemptNumber }
 
 pub type CoachAnswer = change(Kg) | failed
 pub type JuryAnswer = halt | resume | overturn(NamedAttempt?) | failed

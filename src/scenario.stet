@@ -1,7 +1,9 @@
 // Checks a scenario file, and turns it into a Scenario.
 import ./lifters { StartNumber }
-import ./outside { BarAnswer, CoachAnswer, JuryAnswer, Kg, LoadAnswer, NamedAttempt, VerdictAnswer }
-import ./settings { Attempts, Entrant, Settings }
+import ./outside {
+  AttemptNumber, BarAnswer, CoachAnswer, JuryAnswer, LoadAnswer, NamedAttempt, VerdictAnswer,
+}
+import ./settings { AttemptCount, Entrant, Kg, Settings }
 
 const max_lifters = 50
 const max_name_size = 16
@@ -93,7 +95,7 @@ fn Parser.set(edit self, key: Str, value: Str) {
     "verdict" => settings.verdict = read_ms(value, 1)
     "loading" => settings.loading = read_ms(value, 1)
     "halt" => settings.halt = read_ms(value, 1)
-    "attempts" => settings.attempts = read_attempts(value)
+    "attempts" => settings.attempts = read_attempt_count(value)
     else => fail BadLine {}
   }
 }
@@ -133,7 +135,7 @@ fn Parser.add_jury_cue(edit self, after: Duration, outcome: [Str]) {
     ["resume"] => :answer(after, :resume)
     ["overturn"] => :answer(after, :overturn(none))
     ["overturn", name, attempt] => {
-      named = NamedAttempt { lifter: @read_lifter(name), attempt: read_attempts(attempt) }
+      named = NamedAttempt { lifter: @read_lifter(name), attempt: read_attempt_number(attempt) }
       :answer(after, :overturn(named))
     }
     ["fail"] => :answer(after, :failed)
@@ -148,7 +150,13 @@ fn Parser.read_lifter(self, name: Str) -> StartNumber {
   @scenario.entrants.find_where(entrant => entrant.name == name) else fail BadLine {}
 }
 
-fn read_attempts(field: Str) -> Attempts { Attempts.of(read_number(field)) else fail BadLine {} }
+fn read_attempt_count(field: Str) -> AttemptCount {
+  AttemptCount.of(read_number(field)) else fail BadLine {}
+}
+
+fn read_attempt_number(field: Str) -> AttemptNumber {
+  AttemptNumber.of(read_number(field)) else fail BadLine {}
+}
 
 fn read_kg(field: Str) -> Kg { Kg.of(read_number(field)) else fail BadLine {} }
 
