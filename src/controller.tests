@@ -3,7 +3,7 @@ import sim
 import tasks
 import ./board { Board }
 import ./model
-import ./playback { Player, Remaining, Script }
+import ./playback { Player, Script }
 import ./scenario
 
 shared type FakeBoard { lines: List<Text> = [], times: List<MonotonicTime> = [] }
@@ -144,9 +144,9 @@ test "in any order of simultaneous events, a clock runs its length and a bar wai
     model.random_story_with_reviews(seed, step_ms),
     model.random_story_with_slow_verdicts(seed, step_ms),
   )
-  scenario.Scenario { settings, entrants, cues, jury } = scenario.parse(story.file())
+  scenario.Scenario { settings, entrants, cues } = scenario.parse(story.file())
   sim.set_max_delay(0ms)
-  with Script = Remaining { cues, jury }, Outside = Player {} {
+  with Script = take cues, Outside = Player {} {
     with Outside = Witness {} {
       expect simulate(only: [], () => run(settings, entrants)) is not :stopped
     }

@@ -5,7 +5,7 @@ import tasks
 import ./board { Backlog, Board, QueuedBoard }
 import ./controller
 import ./outside { Outside }
-import ./playback { Player, Remaining, Script }
+import ./playback { Player, Script }
 import ./scenario { Scenario }
 import ./session { Ending }
 import ./settings { Entrant }
@@ -64,8 +64,8 @@ fn stop_before_start(entrants: [Entrant]) -> u8 {
 }
 
 fn play(take parsed: Scenario, signals: sockets.SignalQueue) -> Ending {
-  Scenario { settings, entrants, cues, jury } = take parsed
-  with Script = Remaining { cues, jury }, Outside = Player {} {
+  Scenario { settings, entrants, cues } = take parsed
+  with Script = take cues, Outside = Player {} {
     with Backlog = board.new_backlog(), Board = QueuedBoard {} {
       // A signal cancels only the session, so that its last lines are still written.
       (ending, _) = tasks.all(() => {

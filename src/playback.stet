@@ -1,30 +1,10 @@
 // Plays the outside from a scenario's cues. Real devices would replace this module.
+import ./cues { Cue, Cues }
 import ./lifters { StartNumber }
-import ./outside { BarAnswer, CoachAnswer, JuryAnswer, LoadAnswer, Outside, VerdictAnswer }
-import ./scenario { Cue, Cues }
+import ./outside { Outside }
 
 // A shared value's methods can't wait, so the cues are kept here and a Player does the waiting.
-pub shared port Script = Remaining { next_coach, next_jury, next_load, next_bar, next_verdict }
-
-pub data Remaining { cues: List<Cues>, jury: Deque<Cue<JuryAnswer>> }
-
-fn Remaining.next_coach(edit self, lifter: StartNumber) -> Cue<CoachAnswer> {
-  @cues[lifter].coach.pop_front() else :silence
-}
-
-fn Remaining.next_jury(edit self) -> Cue<JuryAnswer> { @jury.pop_front() else :silence }
-
-fn Remaining.next_load(edit self, lifter: StartNumber) -> Cue<LoadAnswer> {
-  @cues[lifter].load.pop_front() else :silence
-}
-
-fn Remaining.next_bar(edit self, lifter: StartNumber) -> Cue<BarAnswer> {
-  @cues[lifter].bar.pop_front() else :silence
-}
-
-fn Remaining.next_verdict(edit self, lifter: StartNumber) -> Cue<VerdictAnswer> {
-  @cues[lifter].verdict.pop_front() else :silence
-}
+pub shared port Script = Cues { next_coach, next_jury, next_load, next_bar, next_verdict }
 
 pub data Player {}
 

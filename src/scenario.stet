@@ -1,31 +1,17 @@
 // Checks a scenario file, and turns it into a Scenario.
+import ./cues { Cue, Cues, LifterCues }
 import ./lifters { StartNumber }
-import ./outside {
-  AttemptNumber, BarAnswer, CoachAnswer, JuryAnswer, LoadAnswer, NamedAttempt, VerdictAnswer,
-}
+import ./outside { AttemptNumber, JuryAnswer, NamedAttempt }
 import ./settings { AttemptCount, Entrant, Kg, Settings }
 
 const max_lifters = 50
 const max_name_size = 16
 const max_ms = 600_000
 
-// How one call will go.
-pub type Cue<T> = answer(after: Duration, T) | silence
-
-// One lifter's queues, in file order.
-pub data Cues {
-  coach: Deque<Cue<CoachAnswer>> = Deque(),
-  load: Deque<Cue<LoadAnswer>> = Deque(),
-  bar: Deque<Cue<BarAnswer>> = Deque(),
-  verdict: Deque<Cue<VerdictAnswer>> = Deque(),
-}
-
-// Both lists are indexed by start number.
 pub data Scenario {
   settings: Settings = Settings {},
-  entrants: List<Entrant> = [],
-  cues: List<Cues> = [],
-  jury: Deque<Cue<JuryAnswer>> = Deque(),
+  entrants: List<Entrant> = [],  // indexed by start number
+  cues: Cues = Cues {},
 }
 
 pub type Malformed = line(Int) | no_lifters | settings
@@ -46,7 +32,7 @@ pub fn parse(file: [u8]) -> Scenario {
   // What's accepted is within the spec's limits, and each lifter has their queues.
   claim if succeeds {
     1 <= result.entrants.size <= 50
-      and result.cues.size == result.entrants.size
+      and result.cues.by_lifter.size == result.entrants.size
       and 1ms <= result.settings.final < result.settings.short <= result.settings.long <= 10m
       and 1ms <= result.settings.verdict <= 10m
       and 1ms <= result.settings.halt <= 10m
@@ -63,13 +49,13 @@ pub fn parse(file: [u8]) -> Scenario {
   settings = parser.scenario.settings
   if parser.scenario.entrants.is_empty() { fail Malformed.no_lifters }
   if not (settings.final < settings.short <= settings.long) { fail Malformed.settings }
-  has_loads = parser.scenario.cues.any(cues => not cues.load.is_empty())
+  has_loads = parser.scenario.cues.by_lifter.any(cues => not cues.load.is_empty())
   if has_loads and settings.loading is none { fail Malformed.settings }
   take parser.scenario
 }
 
 type Parser { scenario: Scenario = Scenario {}, keys_set: Set<Text> = Set() }
-  claim @scenario.cues.size == @scenario.entrants.size
+  claim @scenario.cues.by_lifter.size == @scenario.entrants.size
 
 type BadLine {}
 
@@ -105,12 +91,12 @@ fn Parser.declare(edit self, name: Str, opening_weight: Kg) {
   is_new = @scenario.entrants.all(entrant => entrant.name != name)
   if not is_name or not is_new or @scenario.entrants.size >= max_lifters { fail BadLine {} }
   @scenario.entrants.push(Entrant { name, opening_weight })
-  @scenario.cues.push(Cues {})
+  @scenario.cues.by_lifter.push(LifterCues {})
 }
 
 fn Parser.add_cue(edit self, kind: Str, name: Str, after: Duration, outcome: [Str]) {
   lifter = @read_lifter(name)
-  edit cues = @scenario.cues[lifter]
+  edit cues = @scenario.cues.by_lifter[lifter]
   match (kind, outcome) {
     ("coach", ["change", kg]) => cues.coach.push_back(:answer(after, :change(read_kg(kg))))
     ("coach", ["fail"]) => cues.coach.push_back(:answer(after, :failed))
@@ -143,7 +129,7 @@ fn Parser.add_jury_cue(edit self, after: Duration, outcome: [Str]) {
     else => fail BadLine {}
   }
 
-  @scenario.jury.push_back(cue)
+  @scenario.cues.jury.push_back(cue)
 }
 
 fn Parser.read_lifter(self, name: Str) -> StartNumber {

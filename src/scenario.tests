@@ -47,7 +47,7 @@ test "every kind of line is read, into its own queue" {
     Entrant { name: "abcdefghijklmnoz", opening_weight: 1 },
   ]
 
-  expect scenario.jury.map(cue => cue) == [
+  expect scenario.cues.jury.map(cue => cue) == [
     :answer(12ms, :halt),
     :answer(0ms, :resume),
     :answer(15ms, :overturn(none)),
@@ -57,13 +57,13 @@ test "every kind of line is read, into its own queue" {
     :silence,
   ]
 
-  ann = scenario.cues[0]
+  ann = scenario.cues.by_lifter[0]
   expect ann.coach.map(cue => cue) == [:answer(0ms, :change(1)), :answer(2ms, :failed), :silence]
   expect ann.load.map(cue => cue) == [:answer(9ms, :ready), :answer(10ms, :failed), :silence]
   expect ann.bar.map(cue => cue) == [:answer(10m, :up), :answer(3ms, :failed), :silence]
   expect ann.verdict.map(cue => cue)
     == [:answer(1ms, :good), :answer(4ms, :bad), :answer(7ms, :failed)]
-  expect scenario.cues[1].verdict.map(cue => cue) == [:silence]
+  expect scenario.cues.by_lifter[1].verdict.map(cue => cue) == [:silence]
 }
 
 test "settings have the spec's defaults" {
