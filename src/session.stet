@@ -1,10 +1,9 @@
 // The state of a session, and what each event does to it. Nothing here waits or reads a clock, so
 // each event is judged whole, at the time that it's given.
 import ./board { Board }
+import ./calling { Awaited, Calling, Platform, call }
 import ./changes
-import ./lifters {
-  GoodLift, Lifter, StartNumber, clock_length, follows_self, goes_before, next_lifter,
-}
+import ./lifters { GoodLift, Lifter, StartNumber, goes_before, next_lifter }
 import ./outside { CoachAnswer, JuryAnswer, NamedAttempt }
 import ./settings { Entrant, Settings }
 
@@ -12,35 +11,11 @@ const max_failures = 3
 
 pub type Ending = finished | platform_lost | stopped
 
-// What a calling is waiting for.
-pub type Awaited =
-  | load
-  | resume  // The bar is loaded, but a halt is in force.
-  | bar
-  | timeout  // A halt was heard after the clock had run out.
-  | verdict
-  | review  // The session's last attempt was judged good during a halt, which has yet to end.
-
-// The call that's made to the platform for it.
+// A call to one of the platform's devices.
 pub type PlatformCall = load(StartNumber, kg: Int) | bar(StartNumber) | verdict(StartNumber)
 
 // How such a call ended.
 pub type PlatformEvent = loaded | bar_up | good_lift | bad_lift | failed | overdue
-
-// A calling's weight is always its lifter's, so it isn't kept here.
-pub data Calling {
-  lifter: StartNumber,
-  deadline: MonotonicTime,  // the attempt clock's while that runs, and otherwise the awaited call's
-  awaited: Awaited = :bar,
-  time_kept: Duration? = none,  // what's left on the attempt clock, while that stands
-  failures: Int = 0,
-}
-
-// What carries over from one calling to the next.
-pub data Platform {
-  loaded_weight: Int? = none,
-  halt_limit: MonotonicTime? = none,  // when the halt that's in force will end by itself
-}
 
 // How an attempt ended. Each case's name is the word that's printed.
 type Outcome = good | bad | timeout
@@ -48,7 +23,8 @@ type Outcome = good | bad | timeout
 pub type Session {
   settings: Settings,
   pub readonly lifters: List<Lifter>,
-  pub readonly calling: Calling,  // the last one, during a review or after the session's end
+  // the last one, during a review or after the session's end
+  pub readonly calling: Calling,
   pub readonly platform: Platform,
   pub readonly ending: Ending? = none,
   ended_attempts: Size = 0,
@@ -124,8 +100,6 @@ pub type Session {
   }
   claim every method { @settings == old @settings }
 
-fn Platform.is_halted(self) -> Bool { @halt_limit is not none }
-
 // R1: this lifter has an attempt left, and nobody else who has one goes before them.
 spec fn is_first(lifters: [Lifter], who: StartNumber) -> Bool {
   who < lifters.size and lifters[who].attempts_left > 0 and every other in lifters {
@@ -146,20 +120,6 @@ spec fn heaviest(lifts: [GoodLift], who: Int) -> Int? {
   last = lifts.last() else return none
   earlier = heaviest(lifts[..lifts.size - 1], who)
   if last.lifter == who { max(earlier else last.kg, last.kg) } else { earlier }
-}
-
-// The attempt clock stands or runs, with exactly `time` left at `now`.
-spec fn Calling.has_left(self, time: Duration, now: MonotonicTime) -> Bool {
-  if @time_kept is some(kept) { kept == time } else { @awaited is :bar and @deadline == now + time }
-}
-
-// P8: this is still the calling `was`, and at `now` its clock has neither gained nor lost time.
-spec fn Calling.continues(self, was: Calling, now: MonotonicTime) -> Bool {
-  @lifter == was.lifter and @failures == was.failures and match was.time_kept {
-    some(kept) => @has_left(kept, now)
-    none if @time_kept is some(kept) => kept == was.deadline - now
-    none => @deadline == was.deadline
-  }
 }
 
 // R14: a load call is made at `now`, with all of its time.
@@ -647,92 +607,4 @@ fn Session.retry_or_give_up(edit self, now: MonotonicTime) {
   Board.show("retry {@lifters[@calling.lifter].name} {@calling.awaited.name}")
   if @calling.awaited is :load { @calling.await_load(@settings, now) }
   if @calling.awaited is :verdict { @calling.await_verdict(@settings, now) }
-}
-
-// Announces the lifter, and gives them their whole clock, standing or running.
-fn call(
-  lifter: Lifter,
-  previous: StartNumber?,
-  edit platform: Platform,
-  settings: Settings,
-  now: MonotonicTime,
-) -> Calling {
-  clock = if follows_self(previous, lifter.start_number) { "long" } else { "short" }
-  Board.show("call {lifter.name} {lifter.attempt} {lifter.weight} {clock}")
-  length = clock_length(previous, lifter.start_number, settings.short, settings.long)
-  var calling = Calling { lifter: lifter.start_number, deadline: now + length }
-  calling.load_bar(lifter, length, edit platform, settings, now)
-  if platform.is_halted() and calling.awaited is :bar {
-    calling.stand_clock(lifter.name, length)
-    calling.await_resume()
-  }
-
-  calling
-}
-
-// R14: has the bar loaded, unless it already holds the lifter's weight or loading is off.
-fn Calling.load_bar(
-  edit self,
-  lifter: Lifter,
-  time_left: Duration,
-  edit platform: Platform,
-  settings: Settings,
-  now: MonotonicTime,
-) {
-  if settings.loading is none or platform.loaded_weight == lifter.weight { return }
-
-  Board.show("loading {lifter.weight}")
-  platform.loaded_weight = none
-  @stand_clock(lifter.name, time_left)
-  @await_load(settings, now)
-}
-
-// What's left on the attempt clock. It means nothing once the bar is up.
-fn Calling.time_left(self, now: MonotonicTime) -> Duration { @time_kept else (@deadline - now) }
-
-// R16. A clock that's already standing is left as it is.
-fn Calling.stand_clock(edit self, name: Str, time_left: Duration) {
-  if @time_kept is not none { return }
-
-  Board.show("clock {name} stands {whole_seconds(time_left)}")
-  @time_kept = time_left
-}
-
-// R16
-fn Calling.run_clock(edit self, name: Str, now: MonotonicTime) {
-  time_left = @time_kept.take() else panic("only a standing clock is told to go on")
-  Board.show("clock {name} runs {whole_seconds(time_left)}")
-  @awaited = :bar
-  @deadline = now + time_left
-}
-
-// R16: a clock's time is shown in seconds, rounded up.
-fn whole_seconds(time: Duration) -> Int {
-  claim if 0s <= time <= 10m {
-    result * 1_000_000 - 1_000_000 < time.micros() <= result * 1_000_000
-  }
-
-  time.round_up(1s).seconds()
-}
-
-fn Calling.await_load(edit self, settings: Settings, now: MonotonicTime) {
-  @awaited = :load
-  @deadline = now + (settings.loading else panic("a load is only awaited if loading is on"))
-}
-
-// There's no deadline here, since the halt has its own limit.
-fn Calling.await_resume(edit self) {
-  @awaited = :resume
-  @deadline = MonotonicTime.distant_future()
-}
-
-// Nor is there one here.
-fn Calling.await_review(edit self) {
-  @awaited = :review
-  @deadline = MonotonicTime.distant_future()
-}
-
-fn Calling.await_verdict(edit self, settings: Settings, now: MonotonicTime) {
-  @awaited = :verdict
-  @deadline = now + settings.verdict
 }
