@@ -19,16 +19,9 @@ pub data Calling {
   deadline: MonotonicTime,  // the attempt clock's while that runs, and otherwise the awaited call's
   awaited: Awaited = :bar,
   time_kept: Duration? = none,  // what's left on the attempt clock, while that stands
+  loaded_weight: Int? = none,   // what the bar holds, which carries over to the next calling
   failures: Int = 0,
 }
-
-// What carries over from one calling to the next.
-pub data Platform {
-  loaded_weight: Int? = none,
-  halt_limit: MonotonicTime? = none,  // when the halt that's in force will end by itself
-}
-
-pub fn Platform.is_halted(self) -> Bool { @halt_limit is not none }
 
 // The attempt clock stands or runs, with exactly `time` left at `now`.
 pub spec fn Calling.has_left(self, time: Duration, now: MonotonicTime) -> Bool {
@@ -45,19 +38,24 @@ pub spec fn Calling.continues(self, was: Calling, now: MonotonicTime) -> Bool {
 }
 
 // Announces the lifter, and gives them their whole clock, standing or running.
-pub fn call(
+pub fn Calling.begin(
   lifter: Lifter,
-  previous: StartNumber?,
-  edit platform: Platform,
+  previous: Calling?,
+  is_halted: Bool,
   settings: Settings,
   now: MonotonicTime,
 ) -> Calling {
-  clock = if follows_self(previous, lifter.start_number) { "long" } else { "short" }
+  clock = if follows_self(previous?.lifter, lifter.start_number) { "long" } else { "short" }
   Board.show("call {lifter.name} {lifter.attempt} {lifter.weight} {clock}")
-  length = clock_length(previous, lifter.start_number, settings.short, settings.long)
-  var calling = Calling { lifter: lifter.start_number, deadline: now + length }
-  calling.load_bar(lifter, length, edit platform, settings, now)
-  if platform.is_halted() and calling.awaited is :bar {
+  length = clock_length(previous?.lifter, lifter.start_number, settings.short, settings.long)
+  var calling = Calling {
+    lifter: lifter.start_number,
+    deadline: now + length,
+    loaded_weight: previous?.loaded_weight,
+  }
+
+  calling.load_bar(lifter, length, settings, now)
+  if is_halted and calling.awaited is :bar {
     calling.stand_clock(lifter.name, length)
     calling.await_resume()
   }
@@ -70,14 +68,13 @@ pub fn Calling.load_bar(
   edit self,
   lifter: Lifter,
   time_left: Duration,
-  edit platform: Platform,
   settings: Settings,
   now: MonotonicTime,
 ) {
-  if settings.loading is none or platform.loaded_weight == lifter.weight { return }
+  if settings.loading is none or @loaded_weight == lifter.weight { return }
 
   Board.show("loading {lifter.weight}")
-  platform.loaded_weight = none
+  @loaded_weight = none
   @stand_clock(lifter.name, time_left)
   @await_load(settings, now)
 }

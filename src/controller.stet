@@ -108,7 +108,7 @@ fn hear_until_call_ends(edit session: Session, round: Round) -> Progress {
     match news {
       :coach(lifter, answer) => session.hear_coach(lifter, answer, Clock.monotonic())
       :jury(answer) => pass_on_jury(edit session, answer)
-      :halt_limit(limit) => if session.platform.halt_limit == limit {
+      :halt_limit(limit) => if session.halt_limit == limit {
         session.hear_jury(:resume, Clock.monotonic())
       }
       :platform(its_round, event) => if its_round == round {
@@ -133,9 +133,9 @@ fn hear_until_call_ends(edit session: Session, round: Round) -> Progress {
 
 // Tells the session of the jury's answer, and if that begins a halt, has its limit watched.
 fn pass_on_jury(edit session: Session, answer: JuryAnswer) {
-  was_halted = session.platform.halt_limit is not none
+  was_halted = session.is_halted()
   session.hear_jury(answer, Clock.monotonic())
-  if not was_halted and session.platform.halt_limit is some(limit) {
+  if not was_halted and session.halt_limit is some(limit) {
     if not queue.try_put(halt_limits, limit) {
       panic("the queue has no limit, and is never closed")
     }

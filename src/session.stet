@@ -1,7 +1,7 @@
 // The state of a session, and what each event does to it. Nothing here waits or reads a clock, so
 // each event is judged whole, at the time that it's given.
 import ./board { Board }
-import ./calling { Awaited, Calling, Platform, call }
+import ./calling { Awaited, Calling }
 import ./changes
 import ./lifters { GoodLift, Lifter, StartNumber, goes_before, next_lifter }
 import ./outside { CoachAnswer, JuryAnswer, NamedAttempt }
@@ -25,7 +25,7 @@ pub type Session {
   pub readonly lifters: List<Lifter>,
   // the last one, during a review or after the session's end
   pub readonly calling: Calling,
-  pub readonly platform: Platform,
+  pub readonly halt_limit: MonotonicTime? = none,  // when the halt in force will end by itself
   pub readonly ending: Ending? = none,
   ended_attempts: Size = 0,
   overturnable: GoodLift? = none,  // the attempt that ended last, while that stands as good
@@ -51,10 +51,10 @@ pub type Session {
   }
 
   // P14: nor does it finish while the jury has halted over a lift that it could still overturn.
-  claim if @ending == :finished { @platform.halt_limit is none or @overturnable is none }
+  claim if @ending == :finished { @halt_limit is none or @overturnable is none }
 
   // A review doesn't outlast its halt.
-  claim if @ending is none and @calling.awaited is :review { @platform.halt_limit is not none }
+  claim if @ending is none and @calling.awaited is :review { @halt_limit is not none }
 
   // P11: each lifter's best is the heaviest of their lifts that stand as good.
   claim every index, lifter in @lifters { lifter.best == heaviest(@good_lifts, index) }
@@ -83,22 +83,24 @@ pub type Session {
     if @settings.loading is none {
       @calling.awaited is not :load
     } else if @calling.awaited is :load {
-      @platform.loaded_weight is none
+      @calling.loaded_weight is none
     } else {
-      @platform.loaded_weight == @lifters[@calling.lifter].weight
+      @calling.loaded_weight == @lifters[@calling.lifter].weight
     }
   }
 
   // R16: the clock stands only for a load or a halt, and no bar call waits during either.
   claim (@calling.time_kept is not none) == (@calling.awaited is :load | :resume)
-  claim if @calling.awaited is :resume { @platform.halt_limit is not none }
-  claim if @calling.awaited is :bar { @platform.halt_limit is none }
+  claim if @calling.awaited is :resume { @halt_limit is not none }
+  claim if @calling.awaited is :bar { @halt_limit is none }
 
   // The weight on the bar never falls.
   claim every method {
     @lifters[@calling.lifter].weight >= old @lifters[@calling.lifter].weight
   }
   claim every method { @settings == old @settings }
+
+pub fn Session.is_halted(self) -> Bool { @halt_limit is not none }
 
 // R1: this lifter has an attempt left, and nobody else who has one goes before them.
 spec fn is_first(lifters: [Lifter], who: StartNumber) -> Bool {
@@ -147,7 +149,7 @@ spec fn Session.has_new_calling(self, clock: Duration, held: Int?, now: Monotoni
 pub fn Session.open(settings: Settings, entrants: [Entrant], now: MonotonicTime) -> Session {
   require not entrants.is_empty()
 
-  claim result.has_new_calling(settings.short, none, now) and result.platform.halt_limit is none
+  claim result.has_new_calling(settings.short, none, now) and result.halt_limit is none
 
   // Everybody starts at their opening weight, with all of their attempts and no result.
   claim result.settings == settings and result.ending is none
@@ -175,9 +177,8 @@ pub fn Session.open(settings: Settings, entrants: [Entrant], now: MonotonicTime)
   })
 
   first = next_lifter(lifters) else panic("every lifter starts with an attempt")
-  var platform = Platform {}
-  calling = call(first, none, edit platform, settings, now)
-  Session { settings, lifters, calling, platform }
+  calling = Calling.begin(first, previous: none, is_halted: false, settings, now)
+  Session { settings, lifters, calling }
 }
 
 pub fn Session.awaited_call(self) -> PlatformCall? {
@@ -207,16 +208,15 @@ pub fn Session.hear_platform(edit self, event: PlatformEvent, now: MonotonicTime
 
   // P9: a bar only goes up when it holds the called weight and no halt is in force.
   claim if event is :bar_up {
-    old @platform.halt_limit is none
-      and (@settings.loading is none
-        or old @platform.loaded_weight == old @lifters[was.lifter].weight)
+    old @halt_limit is none
+      and (@settings.loading is none or was.loaded_weight == old @lifters[was.lifter].weight)
   }
 
   // P8: no attempt is used while its clock stands.
   claim if was.time_kept is not none { @lifters == old @lifters }
 
   // R15: a halt carries over, whatever happens on the platform.
-  claim @platform.halt_limit == old @platform.halt_limit
+  claim @halt_limit == old @halt_limit
 
   // Nobody's record changes but the called lifter's.
   claim @lifters.size == old @lifters.size
@@ -261,8 +261,8 @@ pub fn Session.hear_platform(edit self, event: PlatformEvent, now: MonotonicTime
     lifter.attempts_left == if index == was.lifter { 1 } else { 0 }
   }
 
-  claim if is_last and event is :good_lift and @platform.halt_limit is not none {
-    @ending is none and @calling.awaited is :review and @platform == old @platform
+  claim if is_last and event is :good_lift and @halt_limit is not none {
+    @ending is none and @calling.awaited is :review and @calling.loaded_weight == was.loaded_weight
   } else {
     (@ending == :finished) == is_last and @calling.awaited is not :review
   }
@@ -270,7 +270,7 @@ pub fn Session.hear_platform(edit self, event: PlatformEvent, now: MonotonicTime
   // R2: after any other, the next lifter is called at once, on the long clock if it's the same one.
   claim if ends_attempt and not is_last {
     clock = if @calling.lifter == was.lifter { @settings.long } else { @settings.short }
-    @ending is none and @has_new_calling(clock, old @platform.loaded_weight, now)
+    @ending is none and @has_new_calling(clock, was.loaded_weight, now)
   }
 
   // No failure, loaded bar or bar going up costs anybody an attempt, or the platform.
@@ -332,9 +332,9 @@ pub fn Session.hear_coach(edit self, lifter: StartNumber, answer: CoachAnswer, n
   // No coach can take the platform from another lifter or stop their clock, change the time on
   // their own lifter's clock, or begin or end a halt.
   spec was = old @calling
-  claim if lifter != was.lifter { @calling == was and @platform == old @platform }
+  claim if lifter != was.lifter { @calling == was }
   claim if @calling.lifter == was.lifter { @calling.continues(was, now) }
-  claim @platform.halt_limit == old @platform.halt_limit
+  claim @halt_limit == old @halt_limit
 
   // A change that the rules allow sets that lifter's weight and is counted. Any other, or a coach's
   // failure, leaves the whole session as it was.
@@ -356,8 +356,7 @@ pub fn Session.hear_coach(edit self, lifter: StartNumber, answer: CoachAnswer, n
   // R14: if they are, and loading is on, the bar is loaded afresh.
   spec is_own_change = is_accepted and lifter == was.lifter
   claim if is_own_change and not is_first(@lifters, lifter) {
-    @calling.lifter != lifter
-      and @has_new_calling(@settings.short, old @platform.loaded_weight, now)
+    @calling.lifter != lifter and @has_new_calling(@settings.short, was.loaded_weight, now)
   } else if is_own_change and @settings.loading is not none {
     @calling.lifter == lifter and @has_new_load_call(now)
   } else {
@@ -392,7 +391,7 @@ pub fn Session.hear_jury(edit self, answer: JuryAnswer, now: MonotonicTime) {
   // The jury can't touch the bar, or displace anybody, or give or take any time.
   claim @lifters.size == old @lifters.size
   claim @lifters[was.lifter].weight == old @lifters[was.lifter].weight
-  claim @platform.loaded_weight == old @platform.loaded_weight
+  claim @calling.loaded_weight == was.loaded_weight
   claim @calling.continues(was, now)
 
   // R17 and P11: unless it names another, an overturn strikes out the latest attempt if that stands
@@ -438,8 +437,8 @@ pub fn Session.hear_jury(edit self, answer: JuryAnswer, now: MonotonicTime) {
   }
 
   // A halt gets its limit as it begins, and no further halt or failure puts that off (P10).
-  spec limit = old @platform.halt_limit
-  claim @platform.halt_limit == match answer {
+  spec limit = old @halt_limit
+  claim @halt_limit == match answer {
     :halt if limit is none => now + @settings.halt
     :halt | :overturn(_) | :failed => limit
     :resume => none
@@ -456,8 +455,8 @@ pub fn Session.hear_jury(edit self, answer: JuryAnswer, now: MonotonicTime) {
   }
 
   match answer {
-    :halt => if not @platform.is_halted() { @halt(now) }
-    :resume => if @platform.is_halted() { @resume(now) }
+    :halt => if not @is_halted() { @halt(now) }
+    :resume => if @is_halted() { @resume(now) }
     :overturn(named) => @overturn(named)
     :failed => Board.show("lost jury")
   }
@@ -513,9 +512,9 @@ fn Session.request_change(edit self, asker: StartNumber, kg: Int, now: Monotonic
     next = next_lifter(@lifters) else panic("the called lifter has an attempt left")
     if next.start_number != asker {
       Board.show("displaced {@lifters[asker].name}")
-      @calling = call(next, asker, edit @platform, @settings, now)
+      @calling = Calling.begin(next, @calling, @is_halted(), @settings, now)
     } else {
-      @calling.load_bar(next, @calling.time_left(now), edit @platform, @settings, now)
+      @calling.load_bar(next, @calling.time_left(now), @settings, now)
     }
   }
 }
@@ -525,15 +524,15 @@ fn Session.finish_loading(edit self, now: MonotonicTime) {
 
   lifter = @lifters[@calling.lifter]
   Board.show("loaded {lifter.weight}")
-  @platform.loaded_weight = lifter.weight
-  if @platform.is_halted() { @calling.await_resume() } else { @calling.run_clock(lifter.name, now) }
+  @calling.loaded_weight = lifter.weight
+  if @is_halted() { @calling.await_resume() } else { @calling.run_clock(lifter.name, now) }
 }
 
 fn Session.halt(edit self, now: MonotonicTime) {
   require @ending is none
 
   Board.show("halted")
-  @platform.halt_limit = now + @settings.halt
+  @halt_limit = now + @settings.halt
   if @calling.awaited is not :bar { return }
 
   // After a hold-up there may be no time left to keep. The bar still mustn't go up, but the
@@ -551,7 +550,7 @@ fn Session.halt(edit self, now: MonotonicTime) {
 
 fn Session.resume(edit self, now: MonotonicTime) {
   Board.show("resumed")
-  @platform.halt_limit = none
+  @halt_limit = none
   if @calling.awaited is :resume { @calling.run_clock(@lifters[@calling.lifter].name, now) }
   if @calling.awaited is :review { @ending = :finished }
 }
@@ -590,8 +589,8 @@ fn Session.end_attempt(edit self, outcome: Outcome, now: MonotonicTime) {
   lifter.end_attempt(outcome is :good, @ended_attempts)
 
   match next_lifter(@lifters) {
-    some(next) => @calling = call(next, @calling.lifter, edit @platform, @settings, now)
-    none if outcome is :good and @platform.is_halted() => @calling.await_review()
+    some(next) => @calling = Calling.begin(next, @calling, @is_halted(), @settings, now)
+    none if outcome is :good and @is_halted() => @calling.await_review()
     none => @ending = :finished
   }
 }
