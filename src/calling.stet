@@ -4,36 +4,42 @@ import ./board { Board }
 import ./lifters { Lifter, StartNumber, clock_length, follows_self }
 import ./settings { Settings }
 
-// What a calling is waiting for.
-pub type Awaited =
-  | load
-  | resume  // The bar is loaded, but a halt is in force.
-  | bar
-  | timeout  // A halt was heard after the clock had run out.
-  | verdict
-  | review  // The session's last attempt was judged good during a halt, which has yet to end.
+// How far a calling has got. `time_kept` is what's left on the attempt clock while that stands.
+pub type Stage =
+  | loading(time_kept: Duration, call_ends: MonotonicTime)
+  | halted(time_kept: Duration)  // The bar is loaded, but a halt is in force.
+  | running(clock_ends: MonotonicTime)
+  | run_out(clock_ended: MonotonicTime)  // A halt was heard too late to stand the clock.
+  | judging(call_ends: MonotonicTime)
+  | holding_results  // R11: the session's last attempt was judged good during a halt.
 
 // A calling's weight is always its lifter's, so it isn't kept here.
 pub data Calling {
   lifter: StartNumber,
-  deadline: MonotonicTime,  // the attempt clock's while that runs, and otherwise the awaited call's
-  awaited: Awaited = :bar,
-  time_kept: Duration? = none,  // what's left on the attempt clock, while that stands
-  loaded_weight: Int? = none,   // what the bar holds, which carries over to the next calling
+  stage: Stage,
+  loaded_weight: Int? = none,  // what the bar holds, which carries over to the next calling
   failures: Int = 0,
 }
 
 // The attempt clock stands or runs, with exactly `time` left at `now`.
 pub spec fn Calling.has_left(self, time: Duration, now: MonotonicTime) -> Bool {
-  if @time_kept is some(kept) { kept == time } else { @awaited is :bar and @deadline == now + time }
+  match @stage {
+    :loading(kept, _) | :halted(kept) => kept == time
+    :running(end) => end == now + time
+    :run_out(_) | :judging(_) | :holding_results => false
+  }
 }
 
 // P8: this is still the calling `was`, and at `now` its clock has neither gained nor lost time.
 pub spec fn Calling.continues(self, was: Calling, now: MonotonicTime) -> Bool {
-  @lifter == was.lifter and @failures == was.failures and match was.time_kept {
-    some(kept) => @has_left(kept, now)
-    none if @time_kept is some(kept) => kept == was.deadline - now
-    none => @deadline == was.deadline
+  @lifter == was.lifter and @failures == was.failures and match was.stage {
+    :loading(kept, _) | :halted(kept) => @has_left(kept, now)
+    :running(end) | :run_out(end) => match @stage {
+      :loading(kept, _) | :halted(kept) => kept == end - now
+      :running(new_end) | :run_out(new_end) => new_end == end
+      :judging(_) | :holding_results => false
+    }
+    :judging(_) | :holding_results => @stage == was.stage
   }
 }
 
@@ -50,17 +56,30 @@ pub fn Calling.begin(
   length = clock_length(previous?.lifter, lifter.start_number, settings.short, settings.long)
   var calling = Calling {
     lifter: lifter.start_number,
-    deadline: now + length,
+    stage: :running(now + length),
     loaded_weight: previous?.loaded_weight,
   }
 
   calling.load_bar(lifter, length, settings, now)
-  if is_halted and calling.awaited is :bar {
-    calling.stand_clock(lifter.name, length)
-    calling.await_resume()
-  }
-
+  if is_halted and calling.stage is :running(_) { calling.stand_for_halt(lifter.name, length) }
   calling
+}
+
+// When the running clock or the awaited call is overdue. A halt has its own limit instead.
+pub fn Calling.deadline(self) -> MonotonicTime? {
+  match @stage {
+    :loading(_, end) | :running(end) | :run_out(end) | :judging(end) => end
+    :halted(_) | :holding_results => none
+  }
+}
+
+// What's left on the attempt clock, or none once the bar is up.
+pub fn Calling.time_left(self, now: MonotonicTime) -> Duration? {
+  match @stage {
+    :loading(kept, _) | :halted(kept) => kept
+    :running(end) | :run_out(end) => end - now
+    :judging(_) | :holding_results => none
+  }
 }
 
 // R14: has the bar loaded, unless it already holds the lifter's weight or loading is off.
@@ -74,28 +93,70 @@ pub fn Calling.load_bar(
   if settings.loading is none or @loaded_weight == lifter.weight { return }
 
   Board.show("loading {lifter.weight}")
+  if @stage is :running(_) { show_clock(lifter.name, "stands", time_left) }
   @loaded_weight = none
-  @stand_clock(lifter.name, time_left)
-  @await_load(settings, now)
+  @await_load(time_left, settings, now)
 }
 
-// What's left on the attempt clock. It means nothing once the bar is up.
-pub fn Calling.time_left(self, now: MonotonicTime) -> Duration { @time_kept else (@deadline - now) }
-
-// R16. A clock that's already standing is left as it is.
-pub fn Calling.stand_clock(edit self, name: Str, time_left: Duration) {
-  if @time_kept is not none { return }
-
-  Board.show("clock {name} stands {whole_seconds(time_left)}")
-  @time_kept = time_left
+pub fn Calling.finish_loading(edit self, lifter: Lifter, is_halted: Bool, now: MonotonicTime) {
+  :loading(kept, _) = @stage else panic("only a load that's awaited can finish")
+  Board.show("loaded {lifter.weight}")
+  @loaded_weight = lifter.weight
+  if is_halted { @stage = :halted(kept) } else { @run_clock(lifter.name, kept, now) }
 }
 
-// R16
-pub fn Calling.run_clock(edit self, name: Str, now: MonotonicTime) {
-  time_left = @time_kept.take() else panic("only a standing clock is told to go on")
-  Board.show("clock {name} runs {whole_seconds(time_left)}")
-  @awaited = :bar
-  @deadline = now + time_left
+// R16: a halt affects only a running clock.
+pub fn Calling.halt(edit self, name: Str, now: MonotonicTime) {
+  :running(end) = @stage else return
+
+  // After a hold-up there may be no time left to keep. The bar still mustn't go up, but the
+  // deadline stays, so that the timeout neither waits for the halt nor overtakes what came before
+  // it (R13).
+  if end <= now { @stage = :run_out(end) } else { @stand_for_halt(name, end - now) }
+}
+
+// R16: a clock that stood only for the halt goes on.
+pub fn Calling.resume(edit self, name: Str, now: MonotonicTime) {
+  if @stage is :halted(kept) { @run_clock(name, kept, now) }
+}
+
+// R5: a bar call keeps the running clock, and a load or verdict call gets a new deadline.
+pub fn Calling.retry(edit self, name: Str, settings: Settings, now: MonotonicTime) {
+  match @stage {
+    :loading(kept, _) => {
+      Board.show("retry {name} load")
+      @await_load(kept, settings, now)
+    }
+    :running(_) => Board.show("retry {name} bar")
+    :judging(_) => {
+      Board.show("retry {name} verdict")
+      @await_verdict(settings, now)
+    }
+    :halted(_) | :run_out(_) | :holding_results => panic("only a call that's awaited can fail")
+  }
+}
+
+pub fn Calling.await_verdict(edit self, settings: Settings, now: MonotonicTime) {
+  @stage = :judging(now + settings.verdict)
+}
+
+fn Calling.await_load(edit self, time_kept: Duration, settings: Settings, now: MonotonicTime) {
+  limit = settings.loading else panic("a load is only awaited if loading is on")
+  @stage = :loading(time_kept, now + limit)
+}
+
+fn Calling.stand_for_halt(edit self, name: Str, time_left: Duration) {
+  show_clock(name, "stands", time_left)
+  @stage = :halted(time_left)
+}
+
+fn Calling.run_clock(edit self, name: Str, time_left: Duration, now: MonotonicTime) {
+  show_clock(name, "runs", time_left)
+  @stage = :running(now + time_left)
+}
+
+fn show_clock(name: Str, verb: Str, time_left: Duration) {
+  Board.show("clock {name} {verb} {whole_seconds(time_left)}")
 }
 
 // R16: a clock's time is shown in seconds, rounded up.
@@ -105,26 +166,4 @@ fn whole_seconds(time: Duration) -> Int {
   }
 
   time.round_up(1s).seconds()
-}
-
-pub fn Calling.await_load(edit self, settings: Settings, now: MonotonicTime) {
-  @awaited = :load
-  @deadline = now + (settings.loading else panic("a load is only awaited if loading is on"))
-}
-
-// There's no deadline here, since the halt has its own limit.
-pub fn Calling.await_resume(edit self) {
-  @awaited = :resume
-  @deadline = MonotonicTime.distant_future()
-}
-
-// Nor is there one here.
-pub fn Calling.await_review(edit self) {
-  @awaited = :review
-  @deadline = MonotonicTime.distant_future()
-}
-
-pub fn Calling.await_verdict(edit self, settings: Settings, now: MonotonicTime) {
-  @awaited = :verdict
-  @deadline = now + settings.verdict
 }

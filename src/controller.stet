@@ -80,12 +80,12 @@ fn follow_rounds(edit session: Session) {
   var round = 0
   while session.ending is none {
     round += 1
-    deadline = session.calling.deadline
+    deadline = session.calling.deadline()
 
     // The deadline is a task and not a time limit on the call. It has to keep its place among the
     // news while a bar call is retried, and a call isn't made at all once its limit has passed.
     with_background(
-      () => post_at(deadline, :platform(round, :overdue)),
+      () => if deadline is some(time) { post_at(time, :platform(round, :overdue)) },
       () => while follow_platform_call(edit session, round) is :same_round {},
     )
   }
@@ -123,7 +123,7 @@ fn hear_until_call_ends(edit session: Session, round: Round) -> Progress {
 
     if session.ending is not none { return :round_over }
     if session.awaited_call() != call {
-      return if session.calling.awaited is :timeout { :same_round } else { :round_over }
+      return if session.calling.stage is :run_out(_) { :same_round } else { :round_over }
     }
   }
 

@@ -1,7 +1,7 @@
 // The state of a session, and what each event does to it. Nothing here waits or reads a clock, so
 // each event is judged whole, at the time that it's given.
 import ./board { Board }
-import ./calling { Awaited, Calling }
+import ./calling { Calling, Stage }
 import ./changes
 import ./lifters { GoodLift, Lifter, StartNumber, goes_before, next_lifter }
 import ./outside { CoachAnswer, JuryAnswer, NamedAttempt }
@@ -23,8 +23,7 @@ type Outcome = good | bad | timeout
 pub type Session {
   settings: Settings,
   pub readonly lifters: List<Lifter>,
-  // the last one, during a review or after the session's end
-  pub readonly calling: Calling,
+  pub readonly calling: Calling,                   // the latest one, even if it's over
   pub readonly halt_limit: MonotonicTime? = none,  // when the halt in force will end by itself
   pub readonly ending: Ending? = none,
   ended_attempts: Size = 0,
@@ -35,7 +34,7 @@ pub type Session {
   claim every index, lifter in @lifters { lifter.start_number == index }
 
   // Nobody is called without an attempt, or left needing a lighter bar than the one that's called.
-  claim if @ending is none and @calling.awaited is not :review {
+  claim if @ending is none and @calling.stage is not :holding_results {
     @lifters[@calling.lifter].attempts_left > 0
   }
   claim every lifter in @lifters {
@@ -46,15 +45,15 @@ pub type Session {
   claim every lifter in @lifters {
     lifter.attempt - 1 + lifter.attempts_left == @settings.attempts
   }
-  claim if @ending == :finished or @calling.awaited is :review {
+  claim if @ending == :finished or @calling.stage is :holding_results {
     every lifter in @lifters { lifter.attempts_left == 0 }
   }
 
   // P14: nor does it finish while the jury has halted over a lift that it could still overturn.
   claim if @ending == :finished { @halt_limit is none or @overturnable is none }
 
-  // A review doesn't outlast its halt.
-  claim if @ending is none and @calling.awaited is :review { @halt_limit is not none }
+  // The results aren't held past the end of the halt.
+  claim if @ending is none and @calling.stage is :holding_results { @halt_limit is not none }
 
   // P11: each lifter's best is the heaviest of their lifts that stand as good.
   claim every index, lifter in @lifters { lifter.best == heaviest(@good_lifts, index) }
@@ -79,10 +78,10 @@ pub type Session {
   claim every lifter in @lifters { lifter.last_ended <= @ended_attempts }
 
   // R14: a load is awaited for just as long as the bar lacks the called weight.
-  claim if @ending is none and @calling.awaited is not :review {
+  claim if @ending is none and @calling.stage is not :holding_results {
     if @settings.loading is none {
-      @calling.awaited is not :load
-    } else if @calling.awaited is :load {
+      @calling.stage is not :loading(_, _)
+    } else if @calling.stage is :loading(_, _) {
       @calling.loaded_weight is none
     } else {
       @calling.loaded_weight == @lifters[@calling.lifter].weight
@@ -90,9 +89,8 @@ pub type Session {
   }
 
   // R16: the clock stands only for a load or a halt, and no bar call waits during either.
-  claim (@calling.time_kept is not none) == (@calling.awaited is :load | :resume)
-  claim if @calling.awaited is :resume { @halt_limit is not none }
-  claim if @calling.awaited is :bar { @halt_limit is none }
+  claim if @calling.stage is :halted(_) { @halt_limit is not none }
+  claim if @calling.stage is :running(_) { @halt_limit is none }
 
   // The weight on the bar never falls.
   claim every method {
@@ -126,9 +124,7 @@ spec fn heaviest(lifts: [GoodLift], who: Int) -> Int? {
 
 // R14: a load call is made at `now`, with all of its time.
 spec fn Session.has_new_load_call(self, now: MonotonicTime) -> Bool {
-  @settings.loading is some(limit)
-    and @calling.awaited is :load
-    and @calling.deadline == now + limit
+  @settings.loading is some(limit) and @calling.stage is :loading(_, end) and end == now + limit
 }
 
 // R14: the called weight isn't what the bar held, so it has to be loaded.
@@ -142,7 +138,11 @@ spec fn Session.has_new_calling(self, clock: Duration, held: Int?, now: Monotoni
   is_first(@lifters, @calling.lifter)
     and @calling.has_left(clock, now)
     and @calling.failures == 0
-    and if @needs_load(held) { @has_new_load_call(now) } else { @calling.awaited is not :load }
+    and if @needs_load(held) {
+      @has_new_load_call(now)
+    } else {
+      @calling.stage is not :loading(_, _)
+    }
 }
 
 // Starts a session by calling its first lifter.
@@ -182,11 +182,11 @@ pub fn Session.open(settings: Settings, entrants: [Entrant], now: MonotonicTime)
 }
 
 pub fn Session.awaited_call(self) -> PlatformCall? {
-  match @calling.awaited {
-    :load => :load(@calling.lifter, @lifters[@calling.lifter].weight)
-    :bar => :bar(@calling.lifter)
-    :verdict => :verdict(@calling.lifter)
-    :resume | :timeout | :review => none
+  match @calling.stage {
+    :loading(_, _) => :load(@calling.lifter, @lifters[@calling.lifter].weight)
+    :running(_) => :bar(@calling.lifter)
+    :judging(_) => :verdict(@calling.lifter)
+    :halted(_) | :run_out(_) | :holding_results => none
   }
 }
 
@@ -195,16 +195,17 @@ pub fn Session.hear_platform(edit self, event: PlatformEvent, now: MonotonicTime
   require @ending is none
 
   // An answer has to be to the call that's awaited, and not to one that was canceled.
-  require @calling.awaited is not (:resume | :review)
-  require @calling.awaited is not :timeout or event is :overdue
-  require event is not :loaded or @calling.awaited is :load
-  require event is not :bar_up or @calling.awaited is :bar
-  require event is not (:good_lift | :bad_lift) or @calling.awaited is :verdict
+  require @calling.stage is not (:halted(_) | :holding_results)
+  require @calling.stage is not :run_out(_) or event is :overdue
+  require event is not :loaded or @calling.stage is :loading(_, _)
+  require event is not :bar_up or @calling.stage is :running(_)
+  require event is not (:good_lift | :bad_lift) or @calling.stage is :judging(_)
 
   spec was = old @calling
-  spec is_failure = event is :failed or (event is :overdue and was.awaited is :load | :verdict)
-  spec ends_attempt =
-    event is :good_lift | :bad_lift or (event is :overdue and was.awaited is :bar | :timeout)
+  spec is_failure =
+    event is :failed or (event is :overdue and was.stage is :loading(_, _) | :judging(_))
+  spec ends_attempt = event is :good_lift | :bad_lift
+    or (event is :overdue and was.stage is :running(_) | :run_out(_))
 
   // P9: a bar only goes up when it holds the called weight and no halt is in force.
   claim if event is :bar_up {
@@ -213,7 +214,7 @@ pub fn Session.hear_platform(edit self, event: PlatformEvent, now: MonotonicTime
   }
 
   // P8: no attempt is used while its clock stands.
-  claim if was.time_kept is not none { @lifters == old @lifters }
+  claim if was.stage is :loading(_, _) | :halted(_) { @lifters == old @lifters }
 
   // R15: a halt carries over, whatever happens on the platform.
   claim @halt_limit == old @halt_limit
@@ -262,9 +263,11 @@ pub fn Session.hear_platform(edit self, event: PlatformEvent, now: MonotonicTime
   }
 
   claim if is_last and event is :good_lift and @halt_limit is not none {
-    @ending is none and @calling.awaited is :review and @calling.loaded_weight == was.loaded_weight
+    @ending is none
+      and @calling.stage is :holding_results
+      and @calling.loaded_weight == was.loaded_weight
   } else {
-    (@ending == :finished) == is_last and @calling.awaited is not :review
+    (@ending == :finished) == is_last and @calling.stage is not :holding_results
   }
 
   // R2: after any other, the next lifter is called at once, on the long clock if it's the same one.
@@ -282,32 +285,31 @@ pub fn Session.hear_platform(edit self, event: PlatformEvent, now: MonotonicTime
   // retried, on the running clock for the bar, and with a new deadline for a load or the verdict.
   claim (@ending == :platform_lost) == (is_failure and was.failures >= 2)
   claim if is_failure and was.failures < 2 {
-    deadline = match (was.awaited, @settings.loading) {
-      (:load, some(limit)) => now + limit
-      (:verdict, _) => now + @settings.verdict
-      else => was.deadline
+    stage: Stage = match (was.stage, @settings.loading) {
+      (:loading(kept, _), some(limit)) => :loading(kept, now + limit)
+      (:judging(_), _) => :judging(now + @settings.verdict)
+      else => was.stage
     }
 
-    @ending is none and @calling == Calling { ..was, deadline, failures: was.failures + 1 }
+    @ending is none and @calling == Calling { ..was, stage, failures: was.failures + 1 }
   }
 
   // R16: a loaded bar lets the clock go on with the time that it kept, unless a halt is in force.
   claim if event is :loaded {
-    @ending is none and @calling.awaited is not :load and @calling.continues(was, now)
+    @ending is none and @calling.stage is not :loading(_, _) and @calling.continues(was, now)
   }
 
   // R3: the bar stops the clock, and the verdict gets its own time. Earlier failures still count.
   claim if event is :bar_up {
-    @ending is none
-      and @calling == Calling { ..was, awaited: :verdict, deadline: now + @settings.verdict }
+    @ending is none and @calling == Calling { ..was, stage: :judging(now + @settings.verdict) }
   }
 
   match event {
-    :loaded => @finish_loading(now)
+    :loaded => @calling.finish_loading(@lifters[@calling.lifter], @is_halted(), now)
     :bar_up => @calling.await_verdict(@settings, now)
     :good_lift => @end_attempt(:good, now)
     :bad_lift => @end_attempt(:bad, now)
-    :overdue if @calling.awaited is :bar | :timeout => @end_attempt(:timeout, now)
+    :overdue if @calling.stage is :running(_) | :run_out(_) => @end_attempt(:timeout, now)
     :overdue | :failed => @retry_or_give_up(now)
   }
 }
@@ -315,8 +317,12 @@ pub fn Session.hear_platform(edit self, event: PlatformEvent, now: MonotonicTime
 // R8, in terms of the session's own state.
 spec fn Session.allows(self, asker: StartNumber, kg: Int, now: MonotonicTime) -> Bool {
   lifter = @lifters.get(asker) else return false
-  remaining = @calling.time_kept else (@calling.deadline - now)
-  is_in_time = @calling.awaited is not :verdict and remaining > @settings.final
+  is_in_time = match @calling.stage {
+    :loading(kept, _) | :halted(kept) => kept > @settings.final
+    :running(end) | :run_out(end) => end - now > @settings.final
+    :judging(_) | :holding_results => false
+  }
+
   lifter.attempts_left > 0
     and (asker != @calling.lifter or is_in_time)
     and lifter.changes < 2
@@ -380,9 +386,9 @@ pub fn Session.hear_coach(edit self, lifter: StartNumber, answer: CoachAnswer, n
 pub fn Session.hear_jury(edit self, answer: JuryAnswer, now: MonotonicTime) {
   require @ending is none
 
-  // R11: the end of a review's halt finishes the session, and nothing else here ends it.
+  // R11: the end of a halt that holds the results finishes the session. Nothing else here ends it.
   spec was = old @calling
-  claim if answer is :resume and was.awaited is :review {
+  claim if answer is :resume and was.stage is :holding_results {
     @ending == :finished
   } else {
     @ending is none
@@ -446,10 +452,10 @@ pub fn Session.hear_jury(edit self, answer: JuryAnswer, now: MonotonicTime) {
 
   // R16: a halt stands a running clock, and a resume lets it go on. Loads and verdicts aren't
   // touched. A clock that has run out doesn't stand, so its timeout isn't put off (P8).
-  claim if answer is :halt and was.awaited is :bar {
-    @calling.awaited == if was.deadline > now { Awaited.resume } else { Awaited.timeout }
-  } else if answer is :resume and was.awaited is :resume {
-    @calling.awaited is :bar
+  claim if answer is :halt and was.stage is :running(end) {
+    if end > now { @calling.stage is :halted(_) } else { @calling.stage is :run_out(_) }
+  } else if answer is :resume and was.stage is :halted(_) {
+    @calling.stage is :running(_)
   } else {
     @calling == was
   }
@@ -492,11 +498,13 @@ fn Session.request_change(edit self, asker: StartNumber, kg: Int, now: Monotonic
 
   lifter = @lifters[asker]
   is_called = asker == @calling.lifter
+  is_halted = @is_halted()
+  time_left = @calling.time_left(now)
   answer = changes.judge(changes.Request {
     attempts_left: lifter.attempts_left,
     is_called,
-    is_bar_up: @calling.awaited is :verdict,
-    remaining: @calling.time_left(now),
+    is_bar_up: time_left is none,
+    remaining: time_left else 0s,  // R8 doesn't look at this once the bar is up.
     final: @settings.final,
     changes: lifter.changes,
     floor: lifter.floor,
@@ -512,20 +520,12 @@ fn Session.request_change(edit self, asker: StartNumber, kg: Int, now: Monotonic
     next = next_lifter(@lifters) else panic("the called lifter has an attempt left")
     if next.start_number != asker {
       Board.show("displaced {@lifters[asker].name}")
-      @calling = Calling.begin(next, @calling, @is_halted(), @settings, now)
+      @calling = Calling.begin(next, @calling, is_halted, @settings, now)
     } else {
-      @calling.load_bar(next, @calling.time_left(now), @settings, now)
+      kept = time_left else panic("the called lifter's change is late once the bar is up")
+      @calling.load_bar(next, kept, @settings, now)
     }
   }
-}
-
-fn Session.finish_loading(edit self, now: MonotonicTime) {
-  require @calling.awaited is :load
-
-  lifter = @lifters[@calling.lifter]
-  Board.show("loaded {lifter.weight}")
-  @calling.loaded_weight = lifter.weight
-  if @is_halted() { @calling.await_resume() } else { @calling.run_clock(lifter.name, now) }
 }
 
 fn Session.halt(edit self, now: MonotonicTime) {
@@ -533,26 +533,14 @@ fn Session.halt(edit self, now: MonotonicTime) {
 
   Board.show("halted")
   @halt_limit = now + @settings.halt
-  if @calling.awaited is not :bar { return }
-
-  // After a hold-up there may be no time left to keep. The bar still mustn't go up, but the
-  // deadline stays, so that the timeout neither waits for the halt nor overtakes what came before
-  // it (R13).
-  time_left = @calling.time_left(now)
-  if time_left <= 0s {
-    @calling.awaited = :timeout
-    return
-  }
-
-  @calling.stand_clock(@lifters[@calling.lifter].name, time_left)
-  @calling.await_resume()
+  @calling.halt(@lifters[@calling.lifter].name, now)
 }
 
 fn Session.resume(edit self, now: MonotonicTime) {
   Board.show("resumed")
   @halt_limit = none
-  if @calling.awaited is :resume { @calling.run_clock(@lifters[@calling.lifter].name, now) }
-  if @calling.awaited is :review { @ending = :finished }
+  @calling.resume(@lifters[@calling.lifter].name, now)
+  if @calling.stage is :holding_results { @ending = :finished }
 }
 
 fn Session.overturn(edit self, named: NamedAttempt?) {
@@ -569,8 +557,9 @@ fn Session.overturn(edit self, named: NamedAttempt?) {
 }
 
 fn Session.end_attempt(edit self, outcome: Outcome, now: MonotonicTime) {
-  require @ending is none and @calling.time_kept is none
+  require @ending is none and @calling.stage is not (:loading(_, _) | :halted(_))
 
+  is_halted = @is_halted()
   edit lifter = @lifters[@calling.lifter]
   Board.show("{outcome.name} {lifter.name} {lifter.attempt} {lifter.weight}")
   @overturnable = if outcome is :good {
@@ -589,8 +578,8 @@ fn Session.end_attempt(edit self, outcome: Outcome, now: MonotonicTime) {
   lifter.end_attempt(outcome is :good, @ended_attempts)
 
   match next_lifter(@lifters) {
-    some(next) => @calling = Calling.begin(next, @calling, @is_halted(), @settings, now)
-    none if outcome is :good and @is_halted() => @calling.await_review()
+    some(next) => @calling = Calling.begin(next, @calling, is_halted, @settings, now)
+    none if outcome is :good and is_halted => @calling.stage = :holding_results
     none => @ending = :finished
   }
 }
@@ -603,7 +592,5 @@ fn Session.retry_or_give_up(edit self, now: MonotonicTime) {
     return
   }
 
-  Board.show("retry {@lifters[@calling.lifter].name} {@calling.awaited.name}")
-  if @calling.awaited is :load { @calling.await_load(@settings, now) }
-  if @calling.awaited is :verdict { @calling.await_verdict(@settings, now) }
+  @calling.retry(@lifters[@calling.lifter].name, @settings, now)
 }

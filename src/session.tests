@@ -22,10 +22,10 @@ fn Session.hear_all(edit self, events: [PlatformEvent]) {
 
 test "a lifter who follows themselves gets the long clock" {
   var session = open([("ann", 100)])
-  expect session.calling == Calling { lifter: 0, deadline: at(1s) }
+  expect session.calling == Calling { lifter: 0, stage: :running(at(1s)) }
 
   session.hear_platform(:overdue, at(1s))
-  expect session.calling == Calling { lifter: 0, deadline: at(3s) }
+  expect session.calling == Calling { lifter: 0, stage: :running(at(3s)) }
   expect Board.lines == ["call ann 1 100 short", "timeout ann 1 100", "call ann 2 100 long"]
 }
 
@@ -51,13 +51,13 @@ test "the session finishes after the last attempt, with each lifter's best good 
 test "a retried bar call keeps the clock, and a retried verdict call has a new deadline" {
   var session = open([("ann", 100)])
   session.hear_platform(:failed, at(100ms))
-  expect session.calling.deadline == at(1s)
+  expect session.calling.deadline() == at(1s)
 
   session.hear_platform(:bar_up, at(200ms))
-  expect session.calling.deadline == at(800ms)
+  expect session.calling.deadline() == at(800ms)
 
   session.hear_platform(each(PlatformEvent.failed, :overdue), at(800ms))
-  expect session.calling.deadline == at(1400ms)
+  expect session.calling.deadline() == at(1400ms)
   expect Board.lines[1..] == ["retry ann bar", "retry ann verdict"]
 }
 
@@ -85,7 +85,7 @@ test "a displaced lifter keeps their attempt and their count of changes, but not
   var session = open([("ann", 100), ("bob", 102)])
   session.hear_all([:failed, :failed])
   session.hear_coach(0, :change(103), at(300ms))
-  expect session.calling == Calling { lifter: 1, deadline: at(1300ms) }
+  expect session.calling == Calling { lifter: 1, stage: :running(at(1300ms)) }
 
   session.hear_coach(1, :change(110), at(400ms))
   session.hear_coach(0, :change(104), at(500ms))
