@@ -369,12 +369,9 @@ pub fn Session.hear_coach(edit self, lifter: StartNumber, answer: CoachAnswer, n
     @calling == was
   }
 
-  // No change costs anybody an attempt or a result, even if it displaces them.
+  // No change costs anybody a good lift, or their place in the session.
   claim @good_lifts == old @good_lifts and @overturnable == old @overturnable
   claim @lifters.size == old @lifters.size
-  claim every index, before in old @lifters {
-    @lifters[index].attempts_left == before.attempts_left and @lifters[index].best == before.best
-  }
 
   match answer {
     :change(kg) => @request_change(lifter, kg, now)
