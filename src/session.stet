@@ -1,6 +1,7 @@
 // The state of a session, and what each event does to it. Nothing here waits or reads a clock, so
-// each event is judged whole, at the time that it's given.
-part session/platform
+// each event is judged whole, at the time that it's given. This file has what always holds of a
+// session, and how one starts and stops. Each part has the events from one source.
+part session/coaches, session/jury, session/platform
 
 import ./board { Board }
 import ./calling { Calling, Stage }
@@ -172,157 +173,6 @@ pub fn Session.open(settings: Settings, entrants: [Entrant], now: MonotonicTime)
   Session { settings, lifters, calling }
 }
 
-// R8, in terms of the session's own state.
-spec fn Session.allows(self, asker: StartNumber, kg: Int, now: MonotonicTime) -> Bool {
-  lifter = @lifters.get(asker) else return false
-  is_in_time = match @calling.stage {
-    :loading(kept, _) | :halted(kept) => kept > @settings.final
-    :running(end) | :run_out(end) => end - now > @settings.final
-    :judging(_) | :holding_results => false
-  }
-
-  lifter.attempts_left > 0
-    and (asker != @calling.lifter or is_in_time)
-    and lifter.changes < 2
-    and kg >= lifter.floor
-    and kg >= @lifters[@calling.lifter].weight
-    and kg != lifter.weight
-}
-
-// R7 to R10
-pub fn Session.hear_coach(edit self, lifter: StartNumber, answer: CoachAnswer, now: MonotonicTime) {
-  require @ending is none and lifter < @lifters.size
-
-  // No coach can take the platform from another lifter or stop their clock, change the time on
-  // their own lifter's clock, or begin or end a halt.
-  spec was = old @calling
-  claim if lifter != was.lifter { @calling == was }
-  claim if @calling.lifter == was.lifter { @calling.continues(was, now) }
-  claim @halt_limit == old @halt_limit
-
-  // A change that the rules allow sets that lifter's weight and is counted. Any other, or a coach's
-  // failure, leaves the whole session as it was.
-  spec is_accepted = answer is :change(kg) and (old self).allows(lifter, kg, now)
-  claim if answer is :change(kg) and is_accepted {
-    before = old @lifters[lifter]
-    @lifters[lifter] == Lifter { ..before, weight: kg, changes: before.changes + 1 }
-  } else {
-    identical(self, old self)
-  }
-
-  // No coach can end the session, or touch another lifter's record.
-  claim @ending is none
-  claim every index, other in old @lifters {
-    if index != lifter { @lifters[index] == other }
-  }
-
-  // R9: only an accepted change displaces its lifter, and it does unless they're still first.
-  // R14: if they are, and loading is on, the bar is loaded afresh.
-  spec is_own_change = is_accepted and lifter == was.lifter
-  claim if is_own_change and not is_first(@lifters, lifter) {
-    @calling.lifter != lifter and @has_new_calling(@settings.short, was.loaded_weight, now)
-  } else if is_own_change and @settings.loading is not none {
-    @calling.lifter == lifter and @has_new_load_call(now)
-  } else {
-    @calling == was
-  }
-
-  // No change costs anybody a good lift, or their place in the session.
-  claim @good_lifts == old @good_lifts and @overturnable == old @overturnable
-  claim @lifters.size == old @lifters.size
-
-  match answer {
-    :change(kg) => @request_change(lifter, kg, now)
-    :failed => Board.show("lost coach {@lifters[lifter].name}")
-  }
-}
-
-// R15 and R17. A halt that reaches its limit ends as if the jury had resumed.
-pub fn Session.hear_jury(edit self, answer: JuryAnswer, now: MonotonicTime) {
-  require @ending is none
-
-  // R11: the end of a halt that holds the results finishes the session. Nothing else here ends it.
-  spec was = old @calling
-  claim if answer is :resume and was.stage is :holding_results {
-    @ending == :finished
-  } else {
-    @ending is none
-  }
-
-  // The jury can't touch the bar, or displace anybody, or give or take any time.
-  claim @lifters.size == old @lifters.size
-  claim @lifters[was.lifter].weight == old @lifters[was.lifter].weight
-  claim @calling.loaded_weight == was.loaded_weight
-  claim @calling.continues(was, now)
-
-  // R17 and P11: unless it names another, an overturn strikes out the latest attempt if that stands
-  // as good, and takes back what it gave its lifter. Nothing else that the jury says touches a
-  // record.
-  claim if answer is :overturn(named)
-      and old @overturnable is some(lift)
-      and (named is none or (named?.lifter == lift.lifter and named?.attempt == lift.attempt)) {
-    before = old @lifters[lift.lifter]
-    is_weight_kept = before.changes != 0 or old @lifters[was.lifter].weight > lift.kg
-    weight = if is_weight_kept { before.weight } else { lift.kg }
-    @lifters[lift.lifter] == Lifter { ..before, weight, floor: lift.kg, best: lift.best_before }
-      and @good_lifts + [lift] == old @good_lifts
-      and @overturnable is none
-  } else {
-    @lifters == old @lifters
-      and @good_lifts == old @good_lifts
-      and @overturnable == old @overturnable
-  }
-
-  // P13: an overturn that names an attempt never strikes out any other.
-  claim if answer is :overturn(some(named)) {
-    every index, lift in old @good_lifts {
-      if lift.lifter != named.lifter or lift.attempt != named.attempt {
-        @good_lifts.get(index) == lift
-      }
-    }
-  }
-
-  // P12: nobody gains or loses an attempt, and only the lifter who went last can be affected at
-  // all.
-  claim every index, before in old @lifters {
-    after = @lifters[index]
-    after.attempt == before.attempt
-      and after.attempts_left == before.attempts_left
-      and (after == before or (old @overturnable)?.lifter == index)
-  }
-
-  // Nobody is made to lift more, or given a better result.
-  claim every index, before in old @lifters {
-    @lifters[index].weight <= before.weight
-      and (@lifters[index].best else 0) <= (before.best else 0)
-  }
-
-  // A halt gets its limit as it begins, and no further halt or failure puts that off (P10).
-  spec limit = old @halt_limit
-  claim @halt_limit == match answer {
-    :halt if limit is none => now + @settings.halt
-    :halt | :overturn(_) | :failed => limit
-    :resume => none
-  }
-
-  // R16: a halt stands a running clock, and a resume lets it go on. Loads and verdicts aren't
-  // touched. A clock that has run out doesn't stand, so its timeout isn't put off (P8).
-  claim if answer is :halt and was.stage is :running(end) {
-    if end > now { @calling.stage is :halted(_) } else { @calling.stage is :run_out(_) }
-  } else if answer is :resume and was.stage is :halted(_) {
-    @calling.stage is :running(_)
-  } else {
-    @calling == was
-  }
-
-  match answer {
-    :halt => if not @is_halted() { @halt(now) }
-    :resume => if @is_halted() { @resume(now) }
-    :overturn(named) => @overturn(named)
-    :failed => Board.show("lost jury")
-  }
-}
-
 // R12
 pub fn Session.stop(edit self) {
   require @ending is none
@@ -346,67 +196,4 @@ pub fn Session.show_results(self) {
     best = if lifter.best is some(kg) { "{kg}" } else { "-" }
     Board.show("result {lifter.name} {best}")
   }
-}
-
-fn Session.request_change(edit self, asker: StartNumber, kg: Int, now: MonotonicTime) {
-  require @ending is none and asker < @lifters.size
-
-  lifter = @lifters[asker]
-  is_called = asker == @calling.lifter
-  is_halted = @is_halted()
-  time_left = @calling.time_left(now)
-  answer = changes.judge(changes.Request {
-    attempts_left: lifter.attempts_left,
-    is_called,
-    is_bar_up: time_left is none,
-    remaining: time_left else 0s,  // R8 doesn't look at this once the bar is up.
-    final: @settings.final,
-    changes: lifter.changes,
-    floor: lifter.floor,
-    calling_weight: @lifters[@calling.lifter].weight,
-    weight: lifter.weight,
-    kg,
-  })
-
-  Board.show("change {lifter.name} {kg} {answer.name}")
-  @lifters[asker] = changes.apply(lifter, kg, answer)
-
-  if is_called and answer is :ok {
-    next = next_lifter(@lifters) else panic("the called lifter has an attempt left")
-    if next.start_number != asker {
-      Board.show("displaced {@lifters[asker].name}")
-      @calling = Calling.begin(next, @calling, is_halted, @settings, now)
-    } else {
-      kept = time_left else panic("the called lifter's change is late once the bar is up")
-      @calling.load_bar(next, kept, @settings, now)
-    }
-  }
-}
-
-fn Session.halt(edit self, now: MonotonicTime) {
-  require @ending is none
-
-  Board.show("halted")
-  @halt_limit = now + @settings.halt
-  @calling.halt(@lifters[@calling.lifter].name, now)
-}
-
-fn Session.resume(edit self, now: MonotonicTime) {
-  Board.show("resumed")
-  @halt_limit = none
-  @calling.resume(@lifters[@calling.lifter].name, now)
-  if @calling.stage is :holding_results { @ending = :finished }
-}
-
-fn Session.overturn(edit self, named: NamedAttempt?) {
-  lift = @overturnable else return
-  if named is some(meant) and (meant.lifter != lift.lifter or meant.attempt != lift.attempt) {
-    return
-  }
-
-  @overturnable = none
-  @good_lifts = proof_only(@good_lifts[..@good_lifts.size - 1])
-  Board.show("overturned {@lifters[lift.lifter].name} {lift.attempt} {lift.kg}")
-  calling_weight = @lifters[@calling.lifter].weight
-  @lifters[lift.lifter].overturn(lift, calling_weight)
 }
