@@ -70,8 +70,8 @@ pub fn run(settings: Settings, entrants: [Entrant]) -> Ending {
 fn listen(coaches: Size) {
   _ = tasks.all(
     keep_waits_exact,
-    () => tasks.each_index(coaches, read_coach),
-    read_jury,
+    () => tasks.each_index(coaches, lifter => keep_reading(() => call_coach(lifter))),
+    () => keep_reading(call_jury),
     watch_halt_limits,
   )
 }
@@ -142,31 +142,29 @@ fn pass_on_jury(edit session: Session, answer: JuryAnswer) {
   }
 }
 
-// R7
-fn read_coach(lifter: StartNumber) {
-  loop {
-    answer: CoachAnswer = match Outside.coach(lifter) {
-      :ok(answer) => answer
-      :malformed | :timed_out => :failed
-      :canceled => return
-    }
-
-    post(:coach(lifter, answer))
-    if answer is :failed { return }
+// R7 and R15: reads a coach or the jury, one call at a time, until a call fails or is canceled.
+fn keep_reading(call: fn() -> News?) {
+  while call() is some(news) {
+    post(news)
+    if news is :coach(_, :failed) | :jury(:failed) { return }
   }
 }
 
-// R15
-fn read_jury() {
-  loop {
-    answer: JuryAnswer = match Outside.jury() {
-      :ok(answer) => answer
-      :malformed | :timed_out => :failed
-      :canceled => return
-    }
+// Returns none if the call is canceled.
+fn call_coach(lifter: StartNumber) -> News? {
+  match Outside.coach(lifter) {
+    :ok(answer) => :coach(lifter, answer)
+    :malformed | :timed_out => :coach(lifter, :failed)
+    :canceled => none
+  }
+}
 
-    post(:jury(answer))
-    if answer is :failed { return }
+// Returns none if the call is canceled.
+fn call_jury() -> News? {
+  match Outside.jury() {
+    :ok(answer) => :jury(answer)
+    :malformed | :timed_out => :jury(:failed)
+    :canceled => none
   }
 }
 
