@@ -12,16 +12,16 @@ import ./settings { Entrant, Settings }
 
 const max_idle_time = 100ms
 
-// A round is all that happens against one deadline: one run of an attempt clock with each of its
-// bar calls, or one load or verdict call. Rounds are numbered, since the news of one can still be
-// in the inbox when something earlier ends it.
-type Round = Int
+// The session's platform calls are numbered, so that each answer can say which one it's to.
+type CallNumber = Int
 
 type News =
   | coach(StartNumber, CoachAnswer)
   | jury(JuryAnswer)
+  | platform(CallNumber, PlatformEvent)
+  | deadline(MonotonicTime)
   | halt_limit(MonotonicTime)
-  | platform(Round, PlatformEvent)
+  | stop
 
 // What the session hasn't heard yet, in the order that it came.
 shared port Inbox = queue.Queue<News> { handle }
@@ -32,10 +32,10 @@ fn post(news: News) {
   if not queue.try_put(inbox, news) { panic("the inbox has no limit, and is never closed") }
 }
 
-// Waits for news. After a cancel it returns what had already come, and then none.
-fn next_news() -> News? {
+// Waits for news. After a cancel it returns what had already come, and then `:stop`.
+fn next_news() -> News {
   _ = queue.wait_for_item(inbox)
-  if queue.try_pop(inbox) is :ok(news) { news } else { none }
+  if queue.try_pop(inbox) is :ok(news) { news } else { :stop }
 }
 
 // The limit of each halt as it begins. A halt can outlast rounds and calls, so its limit is watched
@@ -76,65 +76,73 @@ fn listen(coaches: Size) {
   )
 }
 
+// A round lasts for as long as the calling has the same deadline, or has none.
+//
+// The deadline is a task and not a time limit on the call, since it has to keep its place among the
+// news while a bar call is retried or canceled. Nor is a call made at all once its limit has
+// passed.
 fn follow_rounds(edit session: Session) {
-  var round = 0
+  var call_number = 0
   while session.ending is none {
-    round += 1
     deadline = session.calling.deadline()
-
-    // The deadline is a task and not a time limit on the call. It has to keep its place among the
-    // news while a bar call is retried, and a call isn't made at all once its limit has passed.
     with_background(
-      () => if deadline is some(time) { post_at(time, :platform(round, :overdue)) },
-      () => while follow_platform_call(edit session, round) is :same_round {},
+      () => if deadline is some(time) { post_at(time, :deadline(time)) },
+      () => while session.ending is none and session.calling.deadline() == deadline {
+        call_number += 1
+        follow_platform_call(edit session, call_number)
+      },
     )
   }
 }
 
-type Progress = same_round | round_over
-
-// Makes the call that the calling is waiting for, and hears the news for as long as it lasts.
-fn follow_platform_call(edit session: Session, round: Round) -> Progress {
+// Makes the call that the calling is waiting for, if any, and hears the news for as long as it
+// lasts.
+fn follow_platform_call(edit session: Session, call_number: CallNumber) {
   call = session.awaited_call()
   with_background(
-    () => if call_platform(call) is some(event) { post(:platform(round, event)) },
-    () => hear_until_call_ends(edit session, round),
+    () => if call_platform(call) is some(event) { post(:platform(call_number, event)) },
+    () => hear_until_call_ends(edit session, call_number),
   )
 }
 
-fn hear_until_call_ends(edit session: Session, round: Round) -> Progress {
+// A call ends when it's answered, overdue or no longer awaited.
+fn hear_until_call_ends(edit session: Session, call_number: CallNumber) {
   call = session.awaited_call()
-  while next_news() is some(news) {
-    match news {
-      :coach(lifter, answer) => session.hear_coach(lifter, answer, Clock.monotonic())
-      :jury(answer) => pass_on_jury(edit session, answer)
-      :halt_limit(limit) => if session.halt_limit == limit {
-        session.hear_jury(:resume, Clock.monotonic())
-      }
-      :platform(its_round, event) => if its_round == round {
-        // Only the deadline still counts if the round's call has been canceled.
-        if call is none and event is not :overdue { continue }
+  while session.ending is none and session.awaited_call() == call {
+    news = next_news()
+    if is_stale(news, session, call_number) { continue }
 
-        session.hear_platform(event, Clock.monotonic())
-        is_bar_retried = event is :failed and call is :bar(_) and session.ending is none
-        return if is_bar_retried { :same_round } else { :round_over }
-      }
-    }
-
-    if session.ending is not none { return :round_over }
-    if session.awaited_call() != call {
-      return if session.calling.stage is :run_out(_) { :same_round } else { :round_over }
-    }
+    pass_on(edit session, news)
+    if news is :platform(_, _) | :deadline(_) { return }
   }
+}
 
-  session.stop()
-  :round_over
+// News of a call or a timer can already be in the inbox when earlier news cancels it.
+fn is_stale(news: News, session: Session, call_number: CallNumber) -> Bool {
+  match news {
+    :platform(answered, _) => answered != call_number
+    :deadline(time) => session.calling.deadline() != time
+    :halt_limit(time) => session.halt_limit != time
+    :coach(_, _) | :jury(_) | :stop => false
+  }
+}
+
+fn pass_on(edit session: Session, news: News) {
+  now = Clock.monotonic()
+  match news {
+    :coach(lifter, answer) => session.hear_coach(lifter, answer, now)
+    :jury(answer) => pass_on_jury(edit session, answer, now)
+    :platform(_, event) => session.hear_platform(event, now)
+    :deadline(_) => session.hear_platform(:overdue, now)
+    :halt_limit(_) => session.hear_jury(:resume, now)
+    :stop => session.stop()
+  }
 }
 
 // Tells the session of the jury's answer, and if that begins a halt, has its limit watched.
-fn pass_on_jury(edit session: Session, answer: JuryAnswer) {
+fn pass_on_jury(edit session: Session, answer: JuryAnswer, now: MonotonicTime) {
   was_halted = session.is_halted()
-  session.hear_jury(answer, Clock.monotonic())
+  session.hear_jury(answer, now)
   if not was_halted and session.halt_limit is some(limit) {
     if not queue.try_put(halt_limits, limit) {
       panic("the queue has no limit, and is never closed")
