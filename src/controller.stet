@@ -3,6 +3,8 @@
 // One task owns the session. Each call and each deadline is awaited by a task of its own, which
 // only posts the news to the inbox. Those tasks are woken in the order that they fell due, even if
 // the process was held up until several had, so the session hears everything in order (R13).
+part controller/halt_limits
+
 import queue
 import tasks
 import ./lifters { StartNumber }
@@ -36,14 +38,6 @@ fn post(news: News) {
 fn next_news() -> News {
   _ = queue.wait_for_item(inbox)
   if queue.try_pop(inbox) is :ok(news) { news } else { :stop }
-}
-
-// The limit of each halt as it begins. A halt can outlast rounds and calls, so its limit is watched
-// by a task that lasts as long as the session.
-shared port HaltLimits = queue.Queue<MonotonicTime> { handle }
-
-fn halt_limits(take request: queue.Request<MonotonicTime>) -> queue.Response<MonotonicTime> {
-  HaltLimits.handle(request)
 }
 
 // Runs a session to its end, and shows the results. A cancel stops the session.
@@ -117,13 +111,12 @@ fn hear_until_call_ends(edit session: Session, call_number: CallNumber) {
   }
 }
 
-// News of a call or a timer can already be in the inbox when earlier news cancels it.
+// A platform call's answer or deadline can already be in the inbox when earlier news cancels it.
 fn is_stale(news: News, session: Session, call_number: CallNumber) -> Bool {
   match news {
     :platform(answered, _) => answered != call_number
     :deadline(time) => session.calling.deadline() != time
-    :halt_limit(time) => session.halt_limit != time
-    :coach(_, _) | :jury(_) | :stop => false
+    :coach(_, _) | :jury(_) | :halt_limit(_) | :stop => false
   }
 }
 
@@ -134,19 +127,8 @@ fn pass_on(edit session: Session, news: News) {
     :jury(answer) => pass_on_jury(edit session, answer, now)
     :platform(_, event) => session.hear_platform(event, now)
     :deadline(_) => session.hear_platform(:overdue, now)
-    :halt_limit(_) => session.hear_jury(:resume, now)
+    :halt_limit(limit) => pass_on_halt_limit(edit session, limit, now)
     :stop => session.stop()
-  }
-}
-
-// Tells the session of the jury's answer, and if that begins a halt, has its limit watched.
-fn pass_on_jury(edit session: Session, answer: JuryAnswer, now: MonotonicTime) {
-  was_halted = session.is_halted()
-  session.hear_jury(answer, now)
-  if not was_halted and session.halt_limit is some(limit) {
-    if not queue.try_put(halt_limits, limit) {
-      panic("the queue has no limit, and is never closed")
-    }
   }
 }
 
@@ -195,16 +177,6 @@ fn call_platform(call: PlatformCall?) -> PlatformEvent? {
       :ok(:failed) | :malformed | :timed_out => :failed
       :canceled => none
     }
-  }
-}
-
-// Watches each limit until a later halt begins, so that the halt in force always has its own timer.
-fn watch_halt_limits() {
-  while queue.pop(halt_limits) is :ok(limit) {
-    tasks.cancel_when(
-      () => post_at(limit, :halt_limit(limit)),
-      () => { _ = queue.wait_for_item(halt_limits) },
-    )
   }
 }
 

@@ -90,7 +90,7 @@ pub type Session {
   }
   claim every method { @settings == old @settings }
 
-pub fn Session.is_halted(self) -> Bool { @halt_limit is not none }
+fn Session.is_halted(self) -> Bool { @halt_limit is not none }
 
 // R1: this lifter has an attempt left, and nobody else who has one goes before them.
 spec fn is_first(lifters: [Lifter], who: StartNumber) -> Bool {
