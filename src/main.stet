@@ -58,8 +58,8 @@ fn read_to_end(path: Path) -> Reading {
 
 // R12, where nobody has been called yet.
 fn stop_before_start(entrants: [Entrant]) -> u8 {
-  results = entrants.map(entrant => "result {entrant.name} -\n").join("")
-  io.write_stdout("stopped\n{results}") catch e { return report_lost_output(e) }
+  output = session.output_if_stopped_before_start(entrants)
+  io.write_stdout(output) catch e { return report_lost_output(e) }
   report(:stopped)
 }
 
@@ -98,7 +98,7 @@ fn report(ending: Ending) -> u8 {
   }
 }
 
-// The spec has no code for this, so these are the usual ones for a closed pipe and a failed write.
+// Says why a line couldn't be written, unless its reader has gone, and returns the exit code.
 fn report_lost_output(error: io.Error) -> u8 {
   if error.reason is :closed { 141 } else { io.report(101, "output was lost: {error}") }
 }

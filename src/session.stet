@@ -10,6 +10,8 @@ import ./lifters { GoodLift, Lifter, StartNumber, goes_before, next_lifter }
 import ./outside { CoachAnswer, JuryAnswer, NamedAttempt }
 import ./settings { Entrant, Settings }
 
+const stopped_line = "stopped"
+
 pub type Ending = finished | platform_lost | stopped
 
 pub type Session {
@@ -179,7 +181,7 @@ pub fn Session.stop(edit self) {
   claim @lifters == old @lifters and @ending == :stopped
   claim @good_lifts == old @good_lifts
 
-  Board.show("stopped")
+  Board.show(stopped_line)
   @ending = :stopped
 }
 
@@ -192,8 +194,15 @@ pub fn Session.show_results(self) {
     }
   }
 
-  for lifter in @lifters {
-    best = if lifter.best is some(kg) { "{kg}" } else { "-" }
-    Board.show("result {lifter.name} {best}")
-  }
+  for lifter in @lifters { Board.show(result_line(lifter.name, lifter.best)) }
+}
+
+// R12: all that's printed for a session that's stopped before anybody is called.
+pub fn output_if_stopped_before_start(entrants: [Entrant]) -> Text {
+  results = entrants.map(entrant => "{result_line(entrant.name, none)}\n").join("")
+  "{stopped_line}\n{results}"
+}
+
+fn result_line(name: Str, best: Int?) -> Text {
+  if best is some(kg) { "result {name} {kg}" } else { "result {name} -" }
 }
