@@ -1,19 +1,10 @@
 // Answers that a scenario can't give, though a real device could, and what the output can't show.
 import sim
 import tasks
-import ./board { Board }
+import ./board { Board, FakeBoard }
 import ./model
 import ./playback { Player, Script }
 import ./scenario
-
-shared type FakeBoard { lines: List<Text> = [], times: List<MonotonicTime> = [] }
-
-FakeBoard is Board {
-  fn show(edit self, line: Str) {
-    @lines.push(line)
-    @times.push(Clock.monotonic())
-  }
-}
 
 // A call that the test hasn't set an answer for is silent.
 data SilentOutside {}

@@ -1,8 +1,4 @@
-shared type FakeBoard { lines: List<Text> = [] }
-
-FakeBoard is Board {
-  fn show(edit self, line: Str) { @lines.push(line) }
-}
+import ./board { FakeBoard }
 
 with Board = FakeBoard {}
 
