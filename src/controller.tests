@@ -2,9 +2,9 @@
 import sim
 import tasks
 import ./board { Board, FakeBoard }
-import ./model
 import ./playback { Player, Script }
 import ./scenario
+import ./stories
 
 // A call that the test hasn't set an answer for is silent.
 data SilentOutside {}
@@ -130,10 +130,10 @@ test "in any order of simultaneous events, a clock runs its length and a bar wai
 ) {
   step_ms = each(1, 100, 250)
   story = each(
-    model.random_story_with_stands(seed, step_ms),
-    model.random_story_with_overturns(seed, step_ms),
-    model.random_story_with_reviews(seed, step_ms),
-    model.random_story_with_slow_verdicts(seed, step_ms),
+    stories.random_story_with_stands(seed, step_ms),
+    stories.random_story_with_overturns(seed, step_ms),
+    stories.random_story_with_reviews(seed, step_ms),
+    stories.random_story_with_slow_verdicts(seed, step_ms),
   )
   scenario.Scenario { settings, entrants, cues } = scenario.parse(story.file())
   sim.set_max_delay(0ms)

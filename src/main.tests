@@ -4,6 +4,7 @@ import tasks
 import unix
 import server/scenarios { CommandResult, run_command, start_command, wait }
 import ./model
+import ./stories
 
 const stop_signals: List<unix.SignalKind> = [:int, :term, :hup]  // R12
 
@@ -1720,11 +1721,11 @@ fn expect_predicted(expected: model.Prediction, stdout: Str, exit_code: Int?) {
 // with reviews.
 fn each_story(seed: Int, step_ms: Int) -> model.Story {
   each(
-    model.random_story(seed, step_ms),
-    model.random_story_with_stands(seed, step_ms),
-    model.random_story_with_overturns(seed, step_ms),
-    model.random_story_with_reviews(seed, step_ms),
-    model.random_story_with_slow_verdicts(seed, step_ms),
+    stories.random_story(seed, step_ms),
+    stories.random_story_with_stands(seed, step_ms),
+    stories.random_story_with_overturns(seed, step_ms),
+    stories.random_story_with_reviews(seed, step_ms),
+    stories.random_story_with_slow_verdicts(seed, step_ms),
   )
 }
 
@@ -1739,7 +1740,7 @@ test "a session prints what the model does" (seed: Int) with scenarios {
 test "a session that's held up, and perhaps stopped, prints what the model does" (seed: Int)
     with scenarios {
   story = each_story(seed, 1)
-  interference = model.random_interference(seed)
+  interference = stories.random_interference(seed)
   signals: List<(Int, unix.SignalKind)> = [
     (interference.suspend_at, :stop),
     (interference.resume_at, :cont),
@@ -1758,58 +1759,6 @@ test "a session that's held up, and perhaps stopped, prints what the model does"
     exit_code = process.wait_for_exit(1m)
     expect_predicted(model.predict(story, interference), process.stdout(), exit_code)
   })
-}
-
-// A tie cuts a comparison short, so the two above would pass unnoticed if ties became common.
-test "the model predicts most sessions to their end" {
-  kind = each("plain", "stands", "overturns", "reviews", "slow verdicts")
-  var undisturbed = 0, disturbed = 0
-  for seed in 0..100 {
-    story = match kind {
-      "plain" => model.random_story(seed, 1)
-      "stands" => model.random_story_with_stands(seed, 1)
-      "overturns" => model.random_story_with_overturns(seed, 1)
-      "reviews" => model.random_story_with_reviews(seed, 1)
-      else => model.random_story_with_slow_verdicts(seed, 1)
-    }
-
-    if model.predict(story).exit_code is not none { undisturbed += 1 }
-    if model.predict(story, model.random_interference(seed)).exit_code is not none {
-      disturbed += 1
-    }
-  }
-
-  expect undisturbed >= 80
-  expect disturbed >= 80
-}
-
-test "most stories with overturns have one that takes effect" {
-  predictions =
-    List.filled_by(100, seed => model.predict(model.random_story_with_overturns(seed, 1)))
-  expect predictions.count(prediction => prediction.stdout.contains("overturned")) > 50
-}
-
-test "in many stories with reviews, a name lets an overturn through, and in many it stops one" {
-  var let_through = 0, stopped = 0
-  for seed in 0..100 {
-    story = model.random_story_with_reviews(seed, 1)
-    var only_named = copy story, unnamed = copy story
-    only_named.operations.retain(
-      operation => operation.outcome != "overturn" or operation.target is not none
-    )
-    for edit operation in unnamed.operations { operation.target = none }
-    if model.predict(only_named).stdout.contains("overturned") { let_through += 1 }
-    if model.predict(unnamed) != model.predict(story) { stopped += 1 }
-  }
-
-  expect let_through > 25
-  expect stopped > 25
-}
-
-test "many stories with slow verdicts end with a halt over the last lift" {
-  predictions =
-    List.filled_by(100, seed => model.predict(model.random_story_with_slow_verdicts(seed, 1)))
-  expect predictions.count(prediction => prediction.stdout.contains("resumed\nresult")) > 15
 }
 
 // Checks what has to hold of a session's output, whichever way its ties were taken.
