@@ -4,7 +4,7 @@ import tasks
 import ./board { Board, FakeBoard }
 import ./playback { Player, Script }
 import ./scenario
-import ./stories
+import ./stories { Kind, random_story }
 
 // A call that the test hasn't set an answer for is silent.
 data SilentOutside {}
@@ -128,13 +128,7 @@ fn expect_fair_clocks(settings: Settings, lines: [Text], times: [MonotonicTime])
 test "in any order of simultaneous events, a clock runs its length and a bar waits its turn" (
   seed: Int,
 ) {
-  step_ms = each(1, 100, 250)
-  story = each(
-    stories.random_story_with_stands(seed, step_ms),
-    stories.random_story_with_overturns(seed, step_ms),
-    stories.random_story_with_reviews(seed, step_ms),
-    stories.random_story_with_slow_verdicts(seed, step_ms),
-  )
+  story = random_story(each(Kind.all), seed, each(1, 100, 250))
   scenario.Scenario { settings, entrants, cues } = scenario.parse(story.file())
   sim.set_max_delay(0ms)
   with Script = take cues, Outside = Player {} {

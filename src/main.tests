@@ -4,7 +4,7 @@ import tasks
 import unix
 import server/scenarios { CommandResult, run_command, start_command, wait }
 import ./model
-import ./stories
+import ./stories { Kind, random_story }
 
 const stop_signals: List<unix.SignalKind> = [:int, :term, :hup]  // R12
 
@@ -1717,20 +1717,8 @@ fn expect_predicted(expected: model.Prediction, stdout: Str, exit_code: Int?) {
   }
 }
 
-// Tries a story whose clock never stands, one with loaders or a jury, one with overturns, and two
-// with reviews.
-fn each_story(seed: Int, step_ms: Int) -> model.Story {
-  each(
-    stories.random_story(seed, step_ms),
-    stories.random_story_with_stands(seed, step_ms),
-    stories.random_story_with_overturns(seed, step_ms),
-    stories.random_story_with_reviews(seed, step_ms),
-    stories.random_story_with_slow_verdicts(seed, step_ms),
-  )
-}
-
 test "a session prints what the model does" (seed: Int) with scenarios {
-  story = each_story(seed, 1)
+  story = random_story(each(Kind.all), seed)
   with_scenario(story.file(), () => {
     actual = run_command("s.txt")
     expect_predicted(model.predict(story), actual.stdout, actual.exit_code)
@@ -1739,7 +1727,7 @@ test "a session prints what the model does" (seed: Int) with scenarios {
 
 test "a session that's held up, and perhaps stopped, prints what the model does" (seed: Int)
     with scenarios {
-  story = each_story(seed, 1)
+  story = random_story(each(Kind.all), seed)
   interference = stories.random_interference(seed)
   signals: List<(Int, unix.SignalKind)> = [
     (interference.suspend_at, :stop),
@@ -1766,7 +1754,7 @@ fn expect_fair(story: model.Story, actual: CommandResult) {
   lines = actual.stdout.lines()
   var weight = 0, retries = 0, ended = Map<Text, Int>()
   var latest = "", good_lifts = List<(Text, Text)>()
-  var is_halted = false, is_under_review = false
+  var is_halted = false, is_halted_over_good_lift = false
   for index, line in lines {
     match line.split(' ').list() {
       ["call", _, _, kg, _] => {
@@ -1779,7 +1767,7 @@ fn expect_fair(story: model.Story, actual: CommandResult) {
         ended.increment(name)
         expect attempt.to_int() == ended.get(name)
         if word == "good" { good_lifts.push((name, kg)) }
-        is_under_review = word == "good" and is_halted
+        is_halted_over_good_lift = word == "good" and is_halted
         latest = line
       }
       ["overturned", name, attempt, kg] => {
@@ -1794,7 +1782,7 @@ fn expect_fair(story: model.Story, actual: CommandResult) {
       ["halted"] => is_halted = true
       ["resumed"] => {
         is_halted = false
-        is_under_review = false
+        is_halted_over_good_lift = false
       }
       else => {}
     }
@@ -1811,14 +1799,14 @@ fn expect_fair(story: model.Story, actual: CommandResult) {
   } else {
     expect actual.exit_code == 0
     expect story.openings.all(((name, _)) => ended.get(name) == story.attempts)  // P6
-    expect not is_under_review                                                   // P14
+    expect not is_halted_over_good_lift                                          // P14
   }
 }
 
 // With the longest step, nearly every call returns at once.
 test "in any order of simultaneous events, weights never fall and no attempt is lost" (seed: Int)
     with scenarios {
-  story = each_story(seed, each(100, 500, 1000))
+  story = random_story(each(Kind.all), seed, each(100, 500, 1000))
   with_scenario(story.file(), () => {
     expect_fair(story, simulate(only: [], () => run_command("s.txt")))
   })

@@ -2,141 +2,148 @@
 import random
 import ./model { Interference, Operation, Story, long, short, silent }
 
-// The weights are close, so that R1's ties, displacements and every refusal are common. Each delay
-// is a multiple of `step_ms`, so a large step makes many events fall at the same moment.
-pub fn random_story(seed: Int, step_ms: Int) -> Story {
-  var rng = random.new(seed)
-  var story = Story { attempts: 1 + rng.below(3), openings: [], operations: [] }
-  for name in ["ann", "bob", "cat", "dan"].first_items(1 + rng.below(4)) {
-    story.openings.push((name, 100 + rng.below(3)))
-    for (kind, usual, longest_ms) in [
-      ("coach", "change", 900),
-      ("bar", "up", 1300),
-      ("verdict", "good", 600),
-    ] {
-      for _ in 0..3 + rng.below(8) {
-        outcome = match rng.below(20) {
-          0 => "silence"
-          1 | 2 => "fail"
-          3..=8 if kind == "verdict" => "bad"
-          else => usual
-        }
+pub type Kind =
+  | plain            // There are no loaders and no jury, so the clock never stands.
+  | stands           // There are loaders, a jury that halts, or both.
+  | overturns        // It's either of those, with overturns among whatever else the jury says.
+  | named_overturns  // The jury keeps halting to overturn a lift, and mostly names an attempt.
+  | slow_verdicts    // With that jury, the last lift is often judged during a halt.
 
-        ms = rng.below(longest_ms / step_ms + 1) * step_ms
-        story.operations.push(Operation { kind, name, ms, outcome, kg: 99 + rng.below(8) })
+// Each delay is a multiple of `step_ms`, so a large step makes many events fall at the same moment.
+pub fn random_story(kind: Kind, seed: Int, step_ms: Int = 1) -> Story {
+  var dice = Dice { rng: random.new(seed), step_ms }
+  (has_loading, has_halts) = dice.loading_and_halts(kind)
+  attempts = 1 + dice.rng.below(3)
+  names = ["ann", "bob", "cat", "dan"].first_items(1 + dice.rng.below(4))
+  var story = Story { attempts, openings: [], operations: [], has_loading }
+  for name in names {
+    // The weights are close, so that R1's ties, displacements and every refusal are common.
+    story.openings.push((name, 100 + dice.rng.below(3)))
+    story.operations += dice.unreliable_queue(:coach, name)
+    for device in [Source.load, :bar, :verdict] {
+      if device is :load and not has_loading { continue }
+      story.operations += if kind is :slow_verdicts {
+        dice.reliable_queue(device, name)
+      } else {
+        dice.unreliable_queue(device, name)
       }
     }
+  }
+
+  story.operations += match kind {
+    :plain | :stands => dice.aimless_jury(has_halts, has_overturns: false)
+    :overturns => dice.aimless_jury(has_halts, has_overturns: true)
+    :named_overturns | :slow_verdicts => dice.naming_jury(names, attempts)
   }
 
   story
 }
 
-// The same kind of story, with loaders, a jury or both.
-pub fn random_story_with_stands(seed: Int, step_ms: Int) -> Story {
-  var story = random_story(seed, step_ms), rng = random.new(seed ^ 1)
-  (has_loading, has_jury) =
-    rng.choice([(true, false), (false, true), (true, true)]) else panic("there's a choice")
-  story.has_loading = has_loading
-  if has_loading {
-    for (name, _) in copy story.openings {
-      for _ in 0..4 + rng.below(10) {
-        outcome = match rng.below(20) {
-          0 => "silence"
-          1 | 2 => "fail"
-          else => "ready"
-        }
+// What answers for a lifter. Each name is the word in a scenario. The last three columns are for an
+// unreliable queue.
+table Source | usual: Str | longest_ms: Int | fewest_calls: Int | most_calls: Int {
+  coach      | "change"   | 900             | 3                 | 10
+  load       | "ready"    | 450             | 4                 | 13
+  bar        | "up"       | 1300            | 3                 | 10
+  verdict    | "good"     | 600             | 3                 | 10
+}
 
-        ms = rng.below(450 / step_ms + 1) * step_ms
-        story.operations.push(Operation { kind: "load", name, ms, outcome })
-      }
-    }
+type Dice { rng: random.Rng, step_ms: Int }
+
+// Whether the story has loaders, and whether its jury halts.
+fn Dice.loading_and_halts(edit self, kind: Kind) -> (Bool, Bool) {
+  match kind {
+    :plain => (false, false)
+    :stands => [(true, false), (false, true), (true, true)][@rng.below(3)]
+    :overturns => if @rng.below(2) == 0 { (false, false) } else { @loading_and_halts(:stands) }
+    :named_overturns | :slow_verdicts => (@rng.below(3) > 0, true)
   }
+}
 
-  if has_jury {
-    for _ in 0..1 + rng.below(25) {
-      outcome = match rng.below(30) {
+fn Dice.delay(edit self, longest_ms: Int) -> Int {
+  @rng.below(longest_ms / @step_ms + 1) * @step_ms
+}
+
+fn Dice.unreliable_queue(edit self, source: Source, name: Str) -> List<Operation> {
+  calls = source.fewest_calls + @rng.below(source.most_calls - source.fewest_calls + 1)
+  List.filled_by(calls, _ => {
+    outcome = match @rng.below(20) {
+      0 => "silence"
+      1 | 2 => "fail"
+      3..=8 if source is :verdict => "bad"
+      else => source.usual
+    }
+
+    ms = @delay(source.longest_ms)
+    kg = if outcome == "change" { 99 + @rng.below(8) } else { 0 }
+    Operation { kind: source.name, name, ms, outcome, kg }
+  })
+}
+
+// No call fails. Loads and lifts are quick, and verdicts are slow and mostly good.
+fn Dice.reliable_queue(edit self, device: Source, name: Str) -> List<Operation> {
+  least_ms = if device is :verdict { 300 } else { 0 }
+  List.filled_by(20, _ => {
+    outcome = if device is :verdict and @rng.below(5) == 0 { "bad" } else { device.usual }
+    ms = (least_ms + @rng.below(200)) / @step_ms * @step_ms
+    Operation { kind: device.name, name, ms, outcome }
+  })
+}
+
+// Halts, resumes and overturns in any order.
+fn Dice.aimless_jury(edit self, has_halts: Bool, has_overturns: Bool) -> List<Operation> {
+  var answers = List<Operation>()
+  if has_halts {
+    for _ in 0..1 + @rng.below(25) {
+      outcome = match @rng.below(30) {
         0 => "silence"
         1 => "fail"
         2..=16 => "halt"
         else => "resume"
       }
 
-      ms = rng.below(800 / step_ms + 1) * step_ms
-      story.operations.push(Operation { kind: "jury", name: "", ms, outcome })
+      answers.push(@jury_answer(outcome, 800))
     }
   }
 
-  story
-}
-
-// Either kind of story, with overturns among whatever else the jury says.
-pub fn random_story_with_overturns(seed: Int, step_ms: Int) -> Story {
-  var rng = random.new(seed ^ 2)
-  var story = if rng.below(2) == 0 {
-    random_story(seed, step_ms)
-  } else {
-    random_story_with_stands(seed, step_ms)
+  if has_overturns {
+    for _ in 0..5 + @rng.below(20) {
+      at = @rng.below(answers.size + 1)
+      answers.insert(at, @jury_answer("overturn", 1200))
+    }
   }
 
-  jury_start = story.operations.count(operation => operation.kind != "jury")
-  for _ in 0..5 + rng.below(20) {
-    at = jury_start + rng.below(story.operations.size - jury_start + 1)
-    ms = rng.below(1200 / step_ms + 1) * step_ms
-    story.operations.insert(at, Operation { kind: "jury", name: "", ms, outcome: "overturn" })
-  }
-
-  story
+  answers
 }
 
-// A story whose jury keeps halting to review a lift. Most of its overturns name an attempt, which
-// may be the latest, an earlier one or one that's still to come.
-pub fn random_story_with_reviews(seed: Int, step_ms: Int) -> Story {
-  var story = random_story_with_stands(seed, step_ms), rng = random.new(seed ^ 3)
-  story.operations.retain(operation => operation.kind != "jury")
-  for _ in 0..5 + rng.below(20) {
+// Each halt has three overturns. Most name an attempt, which may be the latest, an earlier one or
+// one that's still to come.
+fn Dice.naming_jury(edit self, names: [Str], attempts: Int) -> List<Operation> {
+  var answers = List<Operation>()
+  for _ in 0..5 + @rng.below(20) {
     for usual in ["halt", "overturn", "overturn", "overturn", "resume"] {
-      outcome = if rng.below(100) == 0 { "fail" } else { usual }
-      longest_ms = if outcome == "halt" { 1500 } else { 300 }
-      ms = rng.below(longest_ms / step_ms + 1) * step_ms
-      var operation = Operation { kind: "jury", name: "", ms, outcome }
-      if outcome == "overturn" and rng.below(10) > 0 {
-        (name, _) = story.openings[rng.below(story.openings.size)]
-        operation.target = "{name} {1 + rng.below(story.attempts)}"
+      outcome = if @rng.below(100) == 0 { "fail" } else { usual }
+      var answer = @jury_answer(outcome, if outcome == "halt" { 1500 } else { 300 })
+      if outcome == "overturn" and @rng.below(10) > 0 {
+        name = names[@rng.below(names.size)]
+        answer.target = "{name} {1 + @rng.below(attempts)}"
       }
 
-      story.operations.push(operation)
+      answers.push(answer)
     }
   }
 
-  story
+  answers
 }
 
-// The same, on a platform that never fails, with quick lifts and slow verdicts that are mostly
-// good. So the last lift is often judged during a halt.
-pub fn random_story_with_slow_verdicts(seed: Int, step_ms: Int) -> Story {
-  var story = random_story_with_reviews(seed, step_ms), rng = random.new(seed ^ 4)
-  story.operations.retain(operation => operation.kind is "coach" | "jury")
-  for (name, _) in copy story.openings {
-    for (kind, usual, least_ms) in [
-      ("load", "ready", 0),
-      ("bar", "up", 0),
-      ("verdict", "good", 300),
-    ] {
-      if kind == "load" and not story.has_loading { continue }
-      for _ in 0..20 {
-        outcome = if kind == "verdict" and rng.below(5) == 0 { "bad" } else { usual }
-        ms = (least_ms + rng.below(200)) / step_ms * step_ms
-        story.operations.push(Operation { kind, name, ms, outcome })
-      }
-    }
-  }
-
-  story
+fn Dice.jury_answer(edit self, outcome: Str, longest_ms: Int) -> Operation {
+  Operation { kind: "jury", name: "", ms: @delay(longest_ms), outcome }
 }
 
 // Suspends the process for long enough that several events fall due. It's then left to finish, or
 // gets a signal during the hold-up or after it.
 pub fn random_interference(seed: Int) -> Interference {
+  // Tests give a story the same seed, so it's flipped to keep these draws apart from the story's.
   var rng = random.new(~seed)
   suspend_at = 1 + rng.below(2 * short)
   resume_at = suspend_at + 2 + rng.below(long)
@@ -151,17 +158,10 @@ pub fn random_interference(seed: Int) -> Interference {
 
 // A tie cuts a comparison with the model short, so little would be compared if ties became common.
 test "the model predicts most sessions to their end" {
-  kind = each("plain", "stands", "overturns", "reviews", "slow verdicts")
+  kind = each(Kind.all)
   var undisturbed = 0, disturbed = 0
   for seed in 0..100 {
-    story = match kind {
-      "plain" => random_story(seed, 1)
-      "stands" => random_story_with_stands(seed, 1)
-      "overturns" => random_story_with_overturns(seed, 1)
-      "reviews" => random_story_with_reviews(seed, 1)
-      else => random_story_with_slow_verdicts(seed, 1)
-    }
-
+    story = random_story(kind, seed)
     if model.predict(story).exit_code is not none { undisturbed += 1 }
     if model.predict(story, random_interference(seed)).exit_code is not none { disturbed += 1 }
   }
@@ -171,14 +171,14 @@ test "the model predicts most sessions to their end" {
 }
 
 test "most stories with overturns have one that takes effect" {
-  predictions = List.filled_by(100, seed => model.predict(random_story_with_overturns(seed, 1)))
-  expect predictions.count(prediction => prediction.stdout.contains("overturned")) > 50
+  predictions = List.filled_by(500, seed => model.predict(random_story(:overturns, seed)))
+  expect predictions.count(prediction => prediction.stdout.contains("overturned")) > 250
 }
 
-test "in many stories with reviews, a name lets an overturn through, and in many it stops one" {
+test "in many stories with named overturns, a name lets one through, and in many it stops one" {
   var let_through = 0, stopped = 0
   for seed in 0..100 {
-    story = random_story_with_reviews(seed, 1)
+    story = random_story(:named_overturns, seed)
     var only_named = copy story, unnamed = copy story
     only_named.operations.retain(
       operation => operation.outcome != "overturn" or operation.target is not none
@@ -193,6 +193,6 @@ test "in many stories with reviews, a name lets an overturn through, and in many
 }
 
 test "many stories with slow verdicts end with a halt over the last lift" {
-  predictions = List.filled_by(100, seed => model.predict(random_story_with_slow_verdicts(seed, 1)))
+  predictions = List.filled_by(100, seed => model.predict(random_story(:slow_verdicts, seed)))
   expect predictions.count(prediction => prediction.stdout.contains("resumed\nresult")) > 15
 }
