@@ -1,20 +1,19 @@
 // These tests run the real main on a simulated machine, in simulated time.
 import sim
-import tasks
 import unix
 import server/scenarios { CommandResult, run_command, start_command, wait }
 import ./model
 import ./stories { Kind, random_story }
 
-const stop_signals: List<unix.SignalKind> = [:int, :term, :hup]  // R12
+pub const stop_signals: List<unix.SignalKind> = [:int, :term, :hup]  // R12
 
 // Runs `scene` on a machine that has the scenario in s.txt, and whose timers are exact.
-fn with_scenario(file: Str, scene: fn()) {
+pub fn with_scenario(file: Str, scene: fn()) {
   sim.set_max_delay(0ms)
   scenarios.run(main, autostart: false, files: [("s.txt", file)], scene)
 }
 
-fn expect_session(file: Str, lines: Str, exit_code: Int = 0, stderr: Str = "") {
+pub fn expect_session(file: Str, lines: Str, exit_code: Int = 0, stderr: Str = "") {
   with_scenario(file, () => {
     expect run_command("s.txt") == CommandResult { exit_code, stdout: "{lines}\n", stderr }
   })
@@ -50,334 +49,6 @@ test "a malformed scenario calls nobody" with scenarios {
   with_scenario(file, () => {
     expect run_command("s.txt") == CommandResult { exit_code: 3, stderr }
   })
-}
-
-test "one good lift" with scenarios {
-  expect_session(
-    """
-      set short 1000
-      set final 400
-      set verdict 600
-      set attempts 1
-      lifter ann 100
-      bar ann 300 up
-      verdict ann 200 good
-      """,
-    """
-      call ann 1 100 short
-      good ann 1 100
-      result ann 100
-      """,
-  )
-}
-
-test "a lifter who follows themselves has the long clock to lift in" with scenarios {
-  expect_session(
-    """
-      set short 1000
-      set long 2000
-      set final 400
-      set verdict 600
-      set attempts 2
-      lifter ann 100
-      bar ann 200 up
-      verdict ann 200 good
-      bar ann 1400 up
-      verdict ann 200 bad
-      """,
-    """
-      call ann 1 100 short
-      good ann 1 100
-      call ann 2 101 long
-      bad ann 2 101
-      result ann 100
-      """,
-  )
-}
-
-test "the lower attempt goes first, and a silent bar times out" with scenarios {
-  expect_session(
-    """
-      set short 1000
-      set long 2000
-      set final 400
-      set verdict 600
-      set attempts 2
-      lifter ann 100
-      lifter bob 101
-      bar ann 200 up
-      verdict ann 200 good
-      bar bob 200 up
-      verdict bob 200 good
-      bar ann 200 up
-      verdict ann 200 good
-      bar bob 0 silence
-      """,
-    """
-      call ann 1 100 short
-      good ann 1 100
-      call bob 1 101 short
-      good bob 1 101
-      call ann 2 101 short
-      good ann 2 101
-      call bob 2 102 short
-      timeout bob 2 102
-      result ann 101
-      result bob 101
-      """,
-  )
-}
-
-test "at the same weight and attempt, whoever lifted earlier goes first" with scenarios {
-  expect_session(
-    """
-      set attempts 2
-      lifter ann 101
-      lifter bob 100
-      bar bob 300 up
-      verdict bob 300 good
-      bar ann 300 up
-      verdict ann 300 bad
-      bar bob 300 up
-      verdict bob 300 bad
-      bar ann 300 up
-      verdict ann 300 good
-      """,
-    """
-      call bob 1 100 short
-      good bob 1 100
-      call ann 1 101 short
-      bad ann 1 101
-      call bob 2 101 short
-      bad bob 2 101
-      call ann 2 101 short
-      good ann 2 101
-      result ann 101
-      result bob 100
-      """,
-  )
-}
-
-test "three failed bar calls lose the platform" with scenarios {
-  expect_session(
-    """
-      set short 1200
-      set final 600
-      set attempts 1
-      lifter ann 100
-      bar ann 200 fail
-      bar ann 200 fail
-      bar ann 200 fail
-      """,
-    """
-      call ann 1 100 short
-      retry ann bar
-      retry ann bar
-      lost platform
-      result ann -
-      """,
-    exit_code: 4,
-    stderr: "platform lost\n",
-  )
-}
-
-test "retried bar calls don't put off the timeout, and the next calling counts failures afresh"
-    with scenarios {
-  expect_session(
-    """
-      set attempts 2
-      set short 1200
-      set long 2000
-      set final 400
-      lifter ann 100
-      bar ann 300 fail
-      bar ann 300 fail
-      bar ann 900 up
-      bar ann 300 fail
-      bar ann 300 up
-      verdict ann 300 fail
-      verdict ann 300 good
-      """,
-    """
-      call ann 1 100 short
-      retry ann bar
-      retry ann bar
-      timeout ann 1 100
-      call ann 2 100 long
-      retry ann bar
-      retry ann verdict
-      good ann 2 100
-      result ann 100
-      """,
-  )
-}
-
-test "a change in the final stretch is late" with scenarios {
-  expect_session(
-    """
-      set short 1200
-      set final 600
-      set attempts 1
-      lifter ann 100
-      coach ann 900 change 105
-      """,
-    """
-      call ann 1 100 short
-      change ann 105 late
-      timeout ann 1 100
-      result ann -
-      """,
-  )
-}
-
-test "a lifter who asks for more than the next is displaced" with scenarios {
-  expect_session(
-    """
-      set short 1200
-      set final 600
-      set verdict 600
-      set attempts 1
-      lifter ann 100
-      lifter bob 102
-      coach ann 300 change 105
-      bar ann 1000 up
-      bar ann 300 up
-      verdict ann 200 bad
-      bar bob 300 up
-      verdict bob 200 good
-      """,
-    """
-      call ann 1 100 short
-      change ann 105 ok
-      displaced ann
-      call bob 1 102 short
-      good bob 1 102
-      call ann 1 105 short
-      bad ann 1 105
-      result ann -
-      result bob 102
-      """,
-  )
-}
-
-test "refusals aren't counted, and a third change is spent" with scenarios {
-  expect_session(
-    """
-      set short 2400
-      set final 400
-      set verdict 600
-      set attempts 1
-      lifter ann 100
-      coach ann 200 change 99
-      coach ann 200 change 100
-      coach ann 200 change 103
-      coach ann 200 change 104
-      coach ann 200 change 105
-      bar ann 1300 up
-      verdict ann 200 good
-      """,
-    """
-      call ann 1 100 short
-      change ann 99 low
-      change ann 100 same
-      change ann 103 ok
-      change ann 104 ok
-      change ann 105 spent
-      good ann 1 104
-      result ann 104
-      """,
-  )
-}
-
-test "a waiting lifter may come down to the called weight, and displaces nobody" with scenarios {
-  expect_session(
-    """
-      set attempts 1
-      lifter ann 105
-      lifter bob 100
-      lifter cat 102
-      coach ann 300 change 99
-      coach ann 300 change 100
-      coach bob 900 change 100
-      bar bob 1200 up
-      verdict bob 600 good
-      coach bob 600 change 104
-      bar ann 300 up
-      verdict ann 300 good
-      bar cat 300 up
-      verdict cat 300 bad
-      """,
-    """
-      call bob 1 100 short
-      change ann 99 low
-      change ann 100 ok
-      change bob 100 same
-      change bob 104 late
-      good bob 1 100
-      call ann 1 100 short
-      good ann 1 100
-      call cat 1 102 short
-      bad cat 1 102
-      result ann 100
-      result bob 100
-      result cat -
-      """,
-  )
-}
-
-test "the session outlives a lost coach and a silent verdict" with scenarios {
-  expect_session(
-    """
-      set short 1200
-      set final 400
-      set verdict 500
-      set attempts 1
-      lifter ann 100
-      coach ann 300 fail
-      bar ann 600 up
-      verdict ann 0 silence
-      verdict ann 200 good
-      """,
-    """
-      call ann 1 100 short
-      lost coach ann
-      retry ann verdict
-      good ann 1 100
-      result ann 100
-      """,
-  )
-}
-
-test "a bar call that's canceled at once has still used its entry" with scenarios {
-  expect_session(
-    """
-      set attempts 1
-      lifter ann 100
-      lifter bob 101
-      coach ann 0 change 102
-      coach bob 1 change 103
-      bar ann 300 fail
-      bar bob 300 fail
-      bar ann 300 up
-      bar bob 300 up
-      verdict ann 300 good
-      verdict bob 300 good
-      """,
-    """
-      call ann 1 100 short
-      change ann 102 ok
-      displaced ann
-      call bob 1 101 short
-      change bob 103 ok
-      displaced bob
-      call ann 1 102 short
-      good ann 1 102
-      call bob 1 103 short
-      good bob 1 103
-      result ann 102
-      result bob 103
-      """,
-  )
 }
 
 test "the clock stands while the bar is loaded, unless it already holds the weight" with scenarios {
@@ -1295,51 +966,6 @@ test "an overturn that names its lift comes too late once the platform is lost" 
     exit_code: 4,
     stderr: "platform lost\n",
   )
-}
-
-test "silent and failing coaches hold up neither the clock nor another coach" with scenarios {
-  file = """
-    set attempts 1
-    lifter ann 100
-    lifter bob 110
-    lifter cat 120
-    coach ann 0 silence
-    coach ann 0 change 130
-    coach bob 1000 fail
-    coach bob 0 change 130
-    coach cat 2000 change 105
-    """
-  with_scenario(file, () => {
-    process = start_command("s.txt")
-    started = Clock.monotonic()
-    for (time, line) in [
-      (1s, "lost coach bob"),
-      (2s, "change cat 105 ok"),
-      (1m, "timeout ann 1 100"),
-      (2m, "timeout cat 1 105"),
-      (3m, "timeout bob 1 110"),
-    ] {
-      wait(started + time - 10ms - Clock.monotonic())
-      expect not process.stdout().contains(line)
-      wait(20ms)
-      expect process.stdout().contains(line)
-    }
-
-    expect process.exit_code() == 0
-    expect not process.stdout().contains("130")
-  })
-}
-
-test "the last of 50 coaches is heard on time while all the others are silent" with scenarios {
-  names = List.filled_by(50, n => "{"a".repeat(1 + n / 8)}{"b".repeat(n % 8)}")
-  lifters = names.map(name => "lifter {name} 100\n").join("")
-  with_scenario("{lifters}coach {names[49]} 1000 change 101\n", () => {
-    process = start_command("s.txt")
-    wait(1010ms)
-    expect process.stdout() == "call a 1 100 short\nchange {names[49]} 101 ok\n"
-    process.signal(:term)
-    expect process.wait_for_exit(10ms) == 5
-  })
 }
 
 // When the process last woke from a wait.
