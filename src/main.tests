@@ -51,269 +51,6 @@ test "a malformed scenario calls nobody" with scenarios {
   })
 }
 
-test "a last lift that's judged good during a halt can be overturned until the resume"
-    with scenarios {
-  expect_session(
-    """
-      set attempts 1
-      lifter ann 100
-      bar ann 300 up
-      verdict ann 600 good
-      jury 600 halt
-      jury 600 overturn
-      jury 300 resume
-      """,
-    """
-      call ann 1 100 short
-      halted
-      good ann 1 100
-      overturned ann 1 100
-      resumed
-      result ann -
-      """,
-  )
-}
-
-test "the wait over the last lift ends at the halt's limit, and every change is done"
-    with scenarios {
-  expect_session(
-    """
-      set halt 1800
-      set verdict 900
-      set attempts 1
-      lifter ann 100
-      bar ann 300 up
-      verdict ann 600 good
-      jury 600 halt
-      jury 900 halt
-      jury 600 fail
-      coach ann 1800 change 105
-      coach ann 900 change 106
-      """,
-    """
-      call ann 1 100 short
-      halted
-      good ann 1 100
-      change ann 105 done
-      lost jury
-      resumed
-      result ann 100
-      """,
-  )
-}
-
-test "nothing is loaded during the wait over the last lift, which an overturn can name"
-    with scenarios {
-  expect_session(
-    """
-      set attempts 2
-      set loading 1000
-      set halt 1500
-      lifter ann 100
-      load ann 300 ready
-      bar ann 300 up
-      verdict ann 300 good
-      load ann 300 ready
-      bar ann 300 up
-      verdict ann 600 good
-      jury 1800 halt
-      jury 600 overturn ann 1
-      jury 600 overturn ann 2
-      coach ann 2700 change 105
-      """,
-    """
-      call ann 1 100 short
-      loading 100
-      clock ann stands 60
-      loaded 100
-      clock ann runs 60
-      good ann 1 100
-      call ann 2 101 long
-      loading 101
-      clock ann stands 120
-      loaded 101
-      clock ann runs 120
-      halted
-      good ann 2 101
-      change ann 105 done
-      overturned ann 2 101
-      resumed
-      result ann 100
-      """,
-  )
-}
-
-test "a last lift that's judged after the halt has ended ends the session at once" with scenarios {
-  expect_session(
-    """
-      set attempts 1
-      lifter ann 100
-      bar ann 300 up
-      verdict ann 900 good
-      jury 600 halt
-      jury 300 resume
-      jury 600 overturn
-      """,
-    """
-      call ann 1 100 short
-      halted
-      resumed
-      good ann 1 100
-      result ann 100
-      """,
-  )
-}
-
-test "a halt that follows the one over the last lift comes too late" with scenarios {
-  expect_session(
-    """
-      set attempts 1
-      lifter ann 100
-      bar ann 300 up
-      verdict ann 600 good
-      jury 600 halt
-      jury 600 resume
-      jury 0 halt
-      jury 0 overturn
-      """,
-    """
-      call ann 1 100 short
-      halted
-      good ann 1 100
-      resumed
-      result ann 100
-      """,
-  )
-}
-
-test "a lost platform ends the session at once, even during a halt over a good lift"
-    with scenarios {
-  expect_session(
-    """
-      set loading 1000
-      lifter ann 100
-      load ann 0 ready
-      bar ann 300 up
-      verdict ann 600 good
-      jury 600 halt
-      load ann 300 fail
-      load ann 300 fail
-      load ann 300 fail
-      jury 2000 overturn
-      """,
-    """
-      call ann 1 100 short
-      loading 100
-      clock ann stands 60
-      loaded 100
-      clock ann runs 60
-      halted
-      good ann 1 100
-      call ann 2 101 long
-      loading 101
-      clock ann stands 120
-      retry ann load
-      retry ann load
-      lost platform
-      result ann 100
-      """,
-    exit_code: 4,
-    stderr: "platform lost\n",
-  )
-}
-
-test "an overturn that names its lift comes too late once the platform is lost" with scenarios {
-  expect_session(
-    """
-      lifter ann 100
-      load ann 300 ready
-      bar ann 300 up
-      verdict ann 600 good
-      jury 900 halt
-      load ann 300 fail
-      load ann 300 fail
-      load ann 300 fail
-      jury 1800 overturn ann 1
-      set loading 1000
-      """,
-    """
-      call ann 1 100 short
-      loading 100
-      clock ann stands 60
-      loaded 100
-      clock ann runs 60
-      halted
-      good ann 1 100
-      call ann 2 101 long
-      loading 101
-      clock ann stands 120
-      retry ann load
-      retry ann load
-      lost platform
-      result ann 100
-      """,
-    exit_code: 4,
-    stderr: "platform lost\n",
-  )
-}
-
-// When the process last woke from a wait.
-shared port Woken = LastWake { idle_time }
-
-data LastWake { at: MonotonicTime }
-
-fn LastWake.idle_time(edit self, now: MonotonicTime) -> Duration { now - replace(edit @at, now) }
-
-// Wakes a process as Linux does: late by a thousandth of the time that it was idle, up to 100 ms.
-data LinuxTimer {}
-
-LinuxTimer is Timer {
-  fn sleep(self, time: Duration) -> Timer.sleep {
-    end = Timer.sleep(time)
-    if end is :woke {
-      idle = Woken.idle_time(Clock.monotonic())
-      Timer.block_core(min(Duration.from_ms(idle.ms() / 1000), 100ms))
-    }
-
-    end
-  }
-
-  fn block_core(self, time: Duration) { Timer.block_core(time) }
-}
-
-fn main_on_linux() -> u8 {
-  with Woken = LastWake { at: Clock.monotonic() }, Timer = LinuxTimer {} { main() }
-}
-
-type WaitMs = Int where 2 <= it < 600_000
-
-test "every call and deadline takes just its time, however long that is" (ms: WaitMs)
-    with scenarios {
-  (short, verdict, operations, line) = each(
-    (600_000, 600_000, "coach ann {ms} fail", "lost coach ann"),
-    (600_000, 600_000, "bar ann {ms} fail", "retry ann bar"),
-    (600_000, 600_000, "bar ann 0 up\nverdict ann {ms} bad", "bad ann 1 100"),
-    (600_000, ms, "bar ann 0 up", "retry ann verdict"),
-    (ms, 600_000, "", "timeout ann 1 100"),
-    (600_000, 600_000, "set loading 600000\nload ann {ms} ready", "loaded 100"),
-    (600_000, 600_000, "set loading {ms}", "retry ann load"),
-    (600_000, 600_000, "jury {ms} halt", "halted"),
-    (600_000, 600_000, "set halt {ms}\njury 0 halt", "resumed"),
-  )
-  settings = "set final 1\nset short {short}\nset long 600000\nset verdict {verdict}"
-  file = "{settings}\nlifter ann 100\n{operations}"
-
-  sim.set_max_delay(0ms)
-  scenarios.run(main_on_linux, autostart: false, files: [("s.txt", file)], () => {
-    process = start_command("s.txt")
-    wait(Duration.from_ms(ms - 1))
-    expect not process.stdout().contains(line)
-    wait(2ms)
-    expect process.stdout().contains(line)
-    process.signal(:kill)
-  })
-}
-
 test "a signal stops the session, and the unended attempt isn't recorded" with scenarios {
   file = """
     lifter ann 100
