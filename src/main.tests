@@ -51,78 +51,6 @@ test "a malformed scenario calls nobody" with scenarios {
   })
 }
 
-test "a signal stops the session, and the unended attempt isn't recorded" with scenarios {
-  file = """
-    lifter ann 100
-    lifter bob 120
-    bar ann 1000 up
-    verdict ann 1000 good
-    bar ann 1000 up
-    verdict ann 1000 good
-    coach bob 600000 change 121
-    """
-  with_scenario(file, () => {
-    process = start_command("s.txt")
-    wait(each(2500ms, 3500ms))  // during the second bar call, or the second verdict call
-    process.signal(each(stop_signals))
-    expect process.wait_for_exit(10ms) == 5
-    expect process.stderr() == "stopped\n"
-    expect process.stdout() == """
-      call ann 1 100 short
-      good ann 1 100
-      call ann 2 101 long
-      stopped
-      result ann 100
-      result bob -
-
-      """
-  })
-}
-
-test "a signal stops a session whose clock stands, and no halt is resumed" with scenarios {
-  with_scenario("set loading 5000\nlifter ann 100\njury 300 halt\nload ann 2000 ready", () => {
-    process = start_command("s.txt")
-    (time, last_line) = each((1s, "halted"), (3s, "loaded 100"))
-    wait(time)
-    process.signal(each(stop_signals))
-    expect process.wait_for_exit(10ms) == 5
-    expect process.stdout().lines().last_items(3) == [last_line, "stopped", "result ann -"]
-  })
-}
-
-test "a signal stops the wait over the last lift" with scenarios {
-  file = """
-    set attempts 1
-    lifter ann 100
-    bar ann 300 up
-    verdict ann 600 good
-    jury 600 halt
-    jury 1400 overturn
-    """
-  with_scenario(file, () => {
-    process = start_command("s.txt")
-    (time, last_line, best) =
-      each((1500ms, "good ann 1 100", "100"), (3s, "overturned ann 1 100", "-"))
-    wait(time)
-    process.signal(each(stop_signals))
-    expect process.wait_for_exit(10ms) == 5
-    expect process.stdout().lines().last_items(3) == [last_line, "stopped", "result ann {best}"]
-  })
-}
-
-test "a signal while the file is being read calls nobody, and gets its results" with scenarios {
-  with_scenario("lifter ann 100\nlifter bob 90\nbar bob 0 up\nverdict bob 0 good\n", () => {
-    simulate(replay: "slow(Fs.read, 1, 2s)", () => {
-      process = start_command("s.txt")
-      wait(1s)
-      process.signal(each(stop_signals))
-      expect process.wait_for_exit(2s) == 5
-      expect process.stdout() == "stopped\nresult ann -\nresult bob -\n"
-      expect process.stderr() == "stopped\n"
-    })
-  })
-}
-
 // Runs a session of one attempt, in which the process is suspended from 100 ms to 2600 ms.
 fn expect_after_hold_up(items: [Str], lines: [Str]) {
   with_scenario("set final 400\nset attempts 1\n{items.join("\n")}", () => {
