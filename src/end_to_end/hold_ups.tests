@@ -1,6 +1,7 @@
 // R8, R13 and R16: what falls due while the process is suspended is heard afterward, in order.
 import server/scenarios { HostProcess, start_command, wait }
-import ../main { stop_signals, with_scenario }
+import ../main { with_scenario }
+import ./signals { stop_signals }
 
 // Starts the program and suspends it at 100 ms. Returns at 2600 ms, with it still suspended.
 fn start_and_suspend() -> HostProcess {

@@ -1,6 +1,9 @@
 // R12: an interrupt, a termination or a hang-up stops the session, and its results are printed.
+import unix
 import server/scenarios { start_command, wait }
-import ../main { stop_signals, with_scenario }
+import ../main { with_scenario }
+
+pub const stop_signals: List<unix.SignalKind> = [:int, :term, :hup]
 
 // Starts the program, stops it after `time` with each of the signals, and returns what it printed.
 fn output_if_stopped_after(time: Duration, exit_within: Duration = 10ms) -> Text {
