@@ -193,12 +193,9 @@ fn keep_waits_exact() {
 
 // Starts `background`, and once that's waiting, runs `work`. The end of `work` cancels
 // `background`, but not the other way around.
-fn with_background<T>(background: concurrent fn(), work: fn() -> T) -> T {
-  (outcome, _) = tasks.all(() => {
-    outcome = work()
+fn with_background(background: concurrent fn(), work: fn()) {
+  _ = tasks.all(() => {
+    work()
     tasks.cancel_siblings()
-    outcome
   }, background)
-
-  outcome
 }
