@@ -1,11 +1,14 @@
 # Attempt clock controller
 
-Runs one lift of a weightlifting session for its timekeeper: it calls the lifters in order, runs the
-attempt clock, and judges coaches' weight changes as they arrive. The clock stands while the bar is
-being loaded, if `set loading` turns that on, and while the jury halts the session. The jury can also
-overturn a good lift, until the next attempt or the session ends. A scenario file plays the platform,
-the loaders, the jury and the coaches. SPEC.md has the format, the rules and the exit codes, and
-NOTES.md has what we decided where it's silent.
+This program keeps time for one lift of a weightlifting session, either the snatch or the clean and
+jerk. It calls the lifters in order, runs each one's attempt clock, and judges their coaches' weight
+changes as they arrive. At the end it prints each lifter's best lift.
+
+It isn't connected to real devices. Instead, a scenario file says what the platform, the loaders,
+the jury and the coaches will do, and the session plays out in real time.
+
+## Running a session
+From the top of the project, build the program, write a scenario and run it.
 
     stet build
     cat > tmp/session.txt <<END
@@ -21,7 +24,16 @@ NOTES.md has what we decided where it's silent.
     END
     tmp/main tmp/session.txt
 
-That prints each of these lines as it happens.
+The first three lines give each lifter one attempt instead of the usual three, and say that Ann opens
+at 100 kg and Bob at 102 kg. Each of the others is an answer that the program gets when it asks a
+coach for a change, waits for the bar to go up, or asks the referees for a verdict. The number after
+the name is how many milliseconds that answer takes, counted from when the program asks. So Ann's
+coach asks for 105 kg after 300 ms, and Bob's lift is judged good 200 ms after his bar goes up.
+
+A lifter's answers of each kind are used in order. Ann has two `bar` lines because she's called
+twice, and the first is used up even though she never lifts that bar.
+
+The session takes just over a second, and prints each of these lines as it happens.
 
     call ann 1 100 short
     change ann 105 ok
@@ -33,114 +45,107 @@ That prints each of these lines as it happens.
     result ann -
     result bob 102
 
-A plain `overturn` strikes out whichever attempt ended last, and a verdict can come during a halt. So
-it's safer to name the lift, as in `jury 600 overturn ann 1`, which does nothing unless that attempt
-is the latest. Neither form reaches an earlier attempt. If the session's last lift is judged good
-during a halt, the results wait until that halt ends.
+- The `call` line says that Ann is called for attempt 1 at 100 kg, with the short clock of 60
+  seconds. A lifter who is called twice in a row gets the long clock of 120 seconds.
+- The `change` line says that her coach's request for 105 kg is accepted. A refused change has a
+  reason, such as `late`, in place of `ok`.
+- The lightest weight goes first, and that's now Bob's. So Ann is `displaced`, which means that she
+  gives up her turn but keeps her attempt.
+- The `good` and `bad` lines give the verdict on an attempt, with its number and its weight. If the
+  clock runs out before the bar is up, the word is `timeout`.
+- Each `result` line gives a lifter's heaviest good lift in kilograms, or `-` if they have none.
 
+The program exits with 0 when a session runs to its end. SPEC.md has the other exit codes, the whole
+scenario format and the rules, and NOTES.md has what we decided where SPEC.md is silent.
+
+## Loading, halts and overturns
+The clock stands, keeping the time that it has left, while the jury halts the session. A line such as
+`jury 400 halt` begins a halt, which lasts until the jury resumes or the halt reaches its limit. That
+limit is ten minutes, unless `set halt` gives another. If `set loading` turns loading on, the clock
+also stands while the bar is being loaded.
+
+The jury can overturn a good lift until the next attempt or the session ends. A plain `overturn`
+strikes out whichever attempt ended last, and a verdict can come during a halt. So it's safer to name
+the lift, as in `jury 600 overturn ann 1`, which does nothing unless Ann's first attempt is the
+latest. Neither form reaches an earlier attempt.
+
+If the session's last lift is judged good during a halt, the results wait until that halt ends. But
+three failures of the loaders, the bar or the referees in one lifter's turn end the session at once,
+even during a halt. The program then prints `lost platform` and the results so far.
+
+## Stopping early, and what to take care with
 Ctrl-C, a termination or a hang-up, as from closing the terminal, stops a session and prints the
-results so far. Under `nohup`, a hang-up is ignored.
+results so far. Under `nohup`, a hang-up is ignored. Any other signal that kills the program loses
+the results, and so does a failure to write them.
 
 Take care with these during a session:
 - Suspending the program, as with Ctrl-Z, doesn't stand the clock. A lifter can lose an attempt or a
   change by it.
-- Nor does stalled output, as with Ctrl-S or a slow reader. Lifters are called, and can time out,
-  unseen.
+- Stalled output, as with Ctrl-S or a slow reader, doesn't stand the clock either. Lifters are
+  called, and can time out, unseen.
 - Ctrl-C also ends a pipeline's reader, which loses the results. So keep a log with
   `tmp/main tmp/session.txt | tee -i log`. Only output that goes straight to a file outlives a
   closed terminal.
 
-To use real devices, provide the port in src/outside.stet in place of src/playback.stet. After a
-hold-up, answers are heard in the order that their calls return. Playback's calls are timers, which
-return in the order that they fell due, and a provider for devices would have to see to that itself.
+## Using real devices
+To use real devices, provide the port in src/outside.stet in place of src/playback.stet. After the
+program has been suspended, it hears answers in the order that their calls return. Playback's calls
+are timers, which return in the order that they fell due. A provider for devices would have to see
+to that itself.
 
 ## What's proved
-Numbers such as R1 and P1 are SPEC.md's rules and promises. A calling is one lifter's turn, from their
-`call` line until the attempt ends or they're displaced.
+The program keeps a record of the session, and updates it for each event, such as a verdict or a
+change. `stet prove` shows that this record follows the rules, whatever events it's told of and
+whenever they come. Noticing those events on time, and printing what happened, are only tested.
 
-The rules for judging a change, picking the next lifter, choosing the clock's length and applying a
-change are proved for every input (P1 to P4).
+**The order is fair.** Whoever is called has the lightest weight of those with attempts left, with
+ties broken as the rules say, and the called weight never falls. A session only finishes once
+everybody has had exactly their attempts. A failure on the platform uses no attempt, and it takes
+three in one turn to lose the platform.
 
-The next four lists are proved of the record that a session keeps, whatever the order and times of the
-events that it's told of. Making the calls, timing them and printing the lines are only tested.
+**Nobody gains or loses time.** Each lifter starts with the whole short or long clock that's due to
+them, and no halt, load, retry or change alters what's left while they stay called. Until the bar is
+up or the time has run out, the clock stands exactly while the bar is being loaded or the jury has
+halted. The session doesn't wait for a lift or use up an attempt while it stands. Nothing extends a
+halt's time limit.
 
-Callings and attempts:
-- Each calling is of the lifter who is first by R1, with the whole short or long clock that R2 gives
-  them. The called weight never falls.
-- A verdict or a timeout uses one of the called lifter's attempts, as R6 says, and changes nobody
-  else's record. The session isn't finished until everybody has had exactly their attempts.
-- A failed load, bar or verdict call uses no attempt. A load or verdict call that runs out of time
-  counts as failed. The third failure in a calling loses the platform, and nothing else does.
-- A retry leaves the lifter's clock as it was. Each load or verdict call gets its whole time.
+**Changes follow the rules.** A change takes effect exactly when the rules allow it, and a refused
+one alters nothing. No change uses an attempt or touches another lifter's record. The called lifter
+is displaced exactly when their own accepted change leaves somebody else first.
 
-Loading and halts:
-- Until the bar is up, the clock stands exactly when the bar isn't loaded or a halt is in force. But
-  a halt doesn't stand a clock that has already run out.
-- A clock neither gains nor loses time by standing, and no attempt is used while it stands (part of
-  P8).
-- The session only waits for the bar to go up when it's loaded and no halt is in force (P9). That no
-  `up` is taken at any other time is checked on every call.
-- With loading on, a calling waits for a load exactly when the bar doesn't hold the called weight.
-- A halt's time limit is set as it begins, and nothing extends it. Nothing that a coach, a loader or
-  the platform says begins or ends a halt.
-- The jury can't interrupt a load or a verdict, or change a lifter's record except by an overturn.
+**Results are right.** A lifter's result is the heaviest of their good lifts that weren't overturned.
+An overturn strikes out the latest attempt if that was good, unless it names another, and it never
+reaches any other. It neither uses nor gives back an attempt, and leaves the other lifters and the
+clock alone. A last lift that's judged good during a halt keeps the session open until that halt
+ends. When a session that has begun finishes, is stopped or loses its platform, every lifter's result
+is queued for printing.
 
-Weight changes:
-- A change takes effect exactly when R8 allows it, and sets only that lifter's weight and count of
-  changes. A refused change, or a coach's failure, leaves the session as it was.
-- The called lifter is displaced exactly when their own accepted change leaves somebody else first.
-- No change uses an attempt, or alters the time left to a lifter who stays called. The only change
-  that can stand the clock is an accepted one of the called lifter's.
-
-Good lifts and overturns:
-- A good lift makes the called weight that lifter's best. Each lifter's best is always the heaviest
-  of their good lifts that weren't overturned, or none (P11).
-- Until the session ends, an overturn takes effect exactly when the attempt that ended last still
-  counts as good, and the overturn names no other. One that names an attempt leaves every other good
-  lift standing (P13).
-- A last attempt that's judged good during a halt leaves the session open, and the end of that halt
-  finishes it (part of P14). Any other last attempt finishes it at once. A lost platform doesn't wait
-  for a halt.
-- An overturn puts the lifter's best back to what it was, and takes back the automatic 1 kg from
-  their floor (R6). Their weight goes back too, unless a change of theirs was accepted since or the
-  current calling is heavier than the lift.
-- An overturn neither uses nor gives back an attempt or a change, and alters nobody else's record
-  (P12). It leaves the calling, its weight, its clock and any halt as they were.
-
-Three things are proved about the start and the end:
-- No scenario file makes the parser panic. One that's accepted has 1 to 50 lifters, and time settings
-  of 1 ms to 10 minutes, with `final` < `short` ≤ `long`.
-- The program begins catching signals before it reads the file, and never lets go of them (part of
-  P15). It checks for one before the session, and doesn't start if it finds one.
-- When a session finishes, is stopped or loses its platform, one result line is queued for printing
-  for each lifter, with their name and best, in order of start number. No results are promised if a
-  write fails, or a signal other than an interrupt, a termination or a hang-up kills the program.
+**The start is safe.** No scenario file makes the parser panic, and one that's accepted has 1 to 50
+lifters and time settings within the limits. The program catches signals from before it reads the
+file until it exits, and doesn't start a session if it finds that one has come.
 
 ## What's only tested
-- That the right calls are made, such as asking the loaders for the called weight, and that the
-  session is told of the right events, in the right order and at the right times. That's all of the
-  waiting:
-  - deadlines, cancels and signals, including which signals are caught, and that a late one leaves
-    the exit code alone (the rest of P15);
-  - that a clock times out as soon as it has run its length, and no sooner (the rest of P8);
-  - that a halt ends at its limit, and a session does end (P10 and the rest of P14);
-  - that no silent or failing coach delays the clock or another coach (P7).
-- The text of every line but the results, including which refusal a change gets, and that the lines
-  reach standard output.
-- For both of those, the whole program is compared with a plain model of the spec on random
-  scenarios, in simulated time, also with a hold-up and a signal at random moments. P5 and P6 are
-  tested on the printed lines, and P8 to P10 with a stopwatch, with simultaneous events taken in
-  many orders.
-- That every call and deadline takes just its time, on a simulated timer that's late as Linux's is.
-- Which scenarios are accepted and what's read from them, that the lifters reach the session in file
-  order, and the messages and exit codes.
-- What's printed after a signal that comes before the first call, including the results.
-- On the built program, by the scripts in test/: real signals, a closed terminal, `nohup`, a
-  suspended process, a failed write, a scenario in a pipe, 50 lifters with 6 attempts each, a million
-  changes with a slow reader, and a million halts and resumes, or overturns, from the jury.
-  slow/long_waits.sh tries long real waits, and is run by hand. test/signals.py needs Python 3.
+`stet test --scripts` checks the rest, which is mostly waiting, reading and printing.
+
+- The tests check that the program asks the right device at the right time, and hears the answers in
+  the order that they came. That includes timing out a clock and ending a halt on time, letting no
+  coach hold up the clock or another coach, and always reaching the end of a session.
+- They check which signals stop a session, what's printed after one that comes before the first call,
+  and that one after the end leaves the exit code alone.
+- They check which scenarios are accepted, what's read from them, and that the lifters keep their
+  order in the file.
+- They check the text of the lines, including the reason for refusing a change, and that every
+  line reaches standard output. They also check the error messages and the exit codes.
+
+Most tests run the whole program in simulated time. Some compare it with a separate, plain model of
+the rules on random scenarios, and suspend or stop it at random moments. Others take simultaneous
+events in many orders, and follow the clocks with a stopwatch.
+
+The scripts in test/ run the built program with real signals, terminals and pipes, with 50 lifters,
+and with a million answers from a coach or the jury. One of them needs Python 3. The script
+slow/long_waits.sh tries long real waits, and is run by hand.
 
 ## What's checked at run time
-The program panics if a session is told of anything after it has ended, or of an answer to a load,
-bar or verdict call that it isn't awaiting. It also checks any indexes and arithmetic that the
-compiler can't prove safe.
+The program panics if a session is told of anything after it has ended, or of an answer that it isn't
+waiting for, such as a bar going up during a halt or a load. That's checked on every call, and so are
+any indexes and arithmetic that the compiler can't prove safe.
